@@ -1,0 +1,29 @@
+# Notes
+
+## Open questions about the spec
+- **Is every overlap a conflict?** We take it that it isn't. Two ranges of a pass conflict only if
+  they give some character different results. Ranges that overlap and agree have one meaning, and
+  are accepted.
+- **What does a shift do at U+D800 to U+DFFF?** Those code points aren't characters, so ranges and
+  shifts step over them: the character after U+D7FF is U+E000. A shift pairs the nth character of
+  its range with the nth character from its target. That differs from adding a number to the code
+  point only if the range or its target runs across that gap.
+- **Does a character "lead to" a result that is only a part of what it expands to?** Both readings
+  are useful, so there is a query for each: the whole result is a given text, or the result
+  contains a given character.
+
+## Rules that must always hold
+1. A pass does to each character what I declared, and leaves every other character alone.
+2. A pass whose ranges conflict is refused, and one that makes sense never is.
+3. A composed table gives exactly the same text as its passes run in order.
+4. If a table is called stable, applying it again never changes any text. Otherwise I get a
+   character that shows the difference.
+5. The differences between two tables are exactly the characters that they treat differently, and
+   tables are equal only if no text tells them apart.
+6. When I ask which characters lead to a result, none is missed and none is wrong.
+7. A table is as compact as it can be, and a wide range costs no more than a narrow one.
+
+## Other rules
+- The order of the rules in a pass doesn't change what it does.
+- A rule that maps characters to themselves still counts: it conflicts with a rule that changes
+  one of them.
