@@ -39,6 +39,10 @@ pub fn Action.comparison_end(self, other: Action, start: Rank, end: Bound) -> Bo
     (@image(at) == other.image(at)) == (@image(start) == other.image(start))
   }
 
+  claim if result < end {
+    (@image(result) == other.image(result)) != (@image(start) == other.image(start))
+  }
+
   crossing = @crossing(other) else return end
   if crossing == start { start + 1 } else if start < crossing < end { crossing } else { end }
 }

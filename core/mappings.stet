@@ -5,28 +5,25 @@ import ./ranks { Bound, Rank, char_count }
 
 pub data Span { start: Bound, end: Bound, action: Action }
 
-pub type Mapping { pub readonly spans: List<Span> = [] }
+pub type Mapping { pub readonly spans: List<Span> }
   claim is_sound(@spans)
 
 // Characters that are treated alike, from the one that was looked up until `end`.
 pub data Run { end: Bound, action: read Action }
 
+pub spec fn Span.covers(self, at: Int) -> Bool { @start <= at < @end }
+
+pub spec fn Span.is_sound(self) -> Bool { @start < @end and @action.fits(@start, @end) }
+
 pub spec fn is_sound(spans: [Span]) -> Bool {
-  (every span in spans {
-    span.start < span.end and span.action.fits(span.start, span.end)
-  })
-    and every i in 0..spans.size {
-      every j in i + 1..spans.size { spans[i].end <= spans[j].start }
-    }
+  (every span in spans { span.is_sound() }) and every i in 0..spans.size {
+    every j in i + 1..spans.size { spans[i].end <= spans[j].start }
+  }
 }
 
 pub spec fn image_in(spans: [Span], at: Int) -> [Int] {
   last = spans.last() else return [at]
-  if last.start <= at < last.end {
-    last.action.image(at)
-  } else {
-    image_in(spans[..spans.size - 1], at)
-  }
+  if last.covers(at) { last.action.image(at) } else { image_in(spans[..spans.size - 1], at) }
 }
 
 // What the character at `at` becomes.
@@ -36,6 +33,8 @@ pub spec fn Mapping.image(self, at: Int) -> [Int] { image_in(@spans, at) }
 pub spec fn Mapping.ends_by(self, bound: Int) -> Bool {
   every span in @spans { span.end <= bound }
 }
+
+pub fn Mapping.identity() -> Mapping { Mapping { spans: [] } }
 
 pub fn Mapping.run_at(self, at: Rank) -> Run {
   claim at < result.end and result.action.fits(at, result.end)

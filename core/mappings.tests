@@ -4,7 +4,7 @@ fn run_from(mapping: Mapping, at: Rank) -> (Int, Action) {
 }
 
 test "a lookup finds the span or the gap that a character is in" {
-  var mapping = Mapping {}
+  var mapping = Mapping.identity()
   expect run_from(mapping, 0) == (char_count, unchanged)
 
   mapping.add(10, 20, :shift(5))
