@@ -1,0 +1,129 @@
+// The rules that a user declares, and how a pass of them becomes a Mapping.
+
+import ./actions { Action }
+import ./mappings { Mapping, Span }
+import ./passes
+import ./ranks { char_at, char_count, rank, ranks_of, spelling }
+
+// The characters from `first` to `last`, including both.
+pub data Range { first: Char, last: Char }
+
+pub type Change = shift(Char) | replace(Text) | delete
+
+pub data Rule { range: Range, change: Change }
+
+// Two rules, by their positions in the pass, and a character that they give different results.
+pub data Conflict { earlier: Size, later: Size, char: Char }
+
+// Why a pass was refused. Each number is the position of a rule in the pass, counted from 0.
+pub type Problem = backward_range(Size) | shift_too_far(Size) | conflict(Conflict)
+
+Problem is Shown {
+  fn text(self) -> Text {
+    match self {
+      :backward_range(index) => "the range of rule {index} ends before it starts"
+      :shift_too_far(index) => "rule {index} shifts characters past U+10FFFF"
+      :conflict(Conflict { earlier, later, char }) =>
+        "rules {earlier} and {later} give U+{Int(char).hex(4).upper_ascii()} different results"
+    }
+  }
+}
+
+pub fn Range.has(self, char: Char) -> Bool { @first <= char <= @last }
+
+// Turns `first` into `to`, the next character into the one after `to`, and so on up to `last`.
+pub fn Rule.shift(first: Char, last: Char, to: Char) -> Rule {
+  Rule { range: Range { first, last }, change: :shift(to) }
+}
+
+// Turns each character from `first` to `last` into the whole of `text`.
+pub fn Rule.replace(first: Char, last: Char, text: Str) -> Rule {
+  Rule { range: Range { first, last }, change: :replace(text) }
+}
+
+// Removes each character from `first` to `last`.
+pub fn Rule.delete(first: Char, last: Char) -> Rule {
+  Rule { range: Range { first, last }, change: :delete }
+}
+
+pub spec fn Range.covers(self, at: Int) -> Bool { rank(@first) <= at <= rank(@last) }
+
+// What the rule says that the character at `at` becomes.
+pub spec fn Rule.image(self, at: Int) -> [Int] {
+  match @change {
+    :shift(to) => [rank(to) + (at - rank(@range.first))]
+    :replace(text) => spelling(text)
+    :delete => []
+  }
+}
+
+// Says whether the problem is really there.
+pub spec fn Problem.is_in(self, rules: [Rule]) -> Bool {
+  match self {
+    :backward_range(index) => index < rules.size and rules[index].is_backward()
+    :shift_too_far(index) => index < rules.size and rules[index].shifts_too_far()
+    :conflict(Conflict { earlier, later, char }) =>
+      earlier < later < rules.size and conflict_at(rules[earlier], rules[later], rank(char))
+  }
+}
+
+pub spec fn Rule.is_backward(self) -> Bool { @range.last < @range.first }
+
+pub spec fn Rule.shifts_too_far(self) -> Bool {
+  @change is :shift(_) and @image(rank(@range.last))[0] >= char_count
+}
+
+pub spec fn conflict_at(a: Rule, b: Rule, at: Int) -> Bool {
+  a.range.covers(at) and b.range.covers(at) and a.image(at) != b.image(at)
+}
+
+// Says whether a mapping does all that the rules say, and nothing else.
+pub spec fn follows(mapping: Mapping, rules: [Rule]) -> Bool {
+  every at in 0..char_count {
+    (every rule in rules {
+      if rule.range.covers(at) { mapping.image(at) == rule.image(at) }
+    }) and (mapping.image(at) == [at] or any rule in rules { rule.range.covers(at) })
+  }
+}
+
+pub fn mapping_of(rules: [Rule]) -> Mapping fails Problem {
+  claim if succeeds { follows(result, rules) }
+  claim if succeeds {
+    every rule in rules { not rule.is_backward() and not rule.shifts_too_far() }
+  }
+
+  claim if fails Problem(problem) { problem.is_in(rules) }
+
+  var spans = List<Span>()
+  for index, rule in rules {
+    invariant spans.size == index and every i in 0..index { stands_for(spans[i], rules[i]) }
+
+    spans.push(span_of(rule, index))
+  }
+
+  passes.join(spans) catch clash {
+    fail :conflict(Conflict { earlier: clash.earlier, later: clash.later, char: char_at(clash.at) })
+  }
+}
+
+spec fn stands_for(span: Span, rule: Rule) -> Bool {
+  span.is_sound()
+    and span.start == rank(rule.range.first)
+    and span.end == rank(rule.range.last) + 1
+    and every at in span.start..span.end { span.action.image(at) == rule.image(at) }
+}
+
+fn span_of(rule: Rule, index: Size) -> Span fails Problem {
+  start = rank(rule.range.first)
+  end = rank(rule.range.last) + 1
+  if end <= start { fail :backward_range(index) }
+
+  action: Action = match rule.change {
+    :shift(to) if rank(to) + (end - start) > char_count => fail :shift_too_far(index)
+    :shift(to) => :shift(rank(to) - start)
+    :replace(text) => :replace(ranks_of(text))
+    :delete => :replace([])
+  }
+
+  Span { start, end, action }
+}

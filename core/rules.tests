@@ -1,0 +1,20 @@
+test "a range that ends before it starts is refused" {
+  expect mapping_of([Rule.delete('0', '9'), Rule.delete('b', 'a')]) fails :backward_range(1)
+}
+
+test "a shift may reach the last character, and no further" {
+  expect mapping_of([Rule.shift('a', 'b', '\u{10fffe}')]).spans.size == 1
+  expect mapping_of([Rule.shift('a', 'c', '\u{10fffe}')]) fails :shift_too_far(0)
+}
+
+test "a conflict names both rules and a character" {
+  rules = [Rule.delete('x', 'é'), Rule.delete('0', '9'), Rule.shift('a', 'z', 'A')]
+  expect mapping_of(rules) fails :conflict(Conflict { earlier: 0, later: 2, char: 'x' })
+}
+
+test "problems are worded for people" {
+  conflict = Problem.conflict(Conflict { earlier: 0, later: 2, char: 'é' })
+  expect "{conflict}" == "rules 0 and 2 give U+00E9 different results"
+  expect "{Problem.backward_range(1)}" == "the range of rule 1 ends before it starts"
+  expect "{Problem.shift_too_far(3)}" == "rule 3 shifts characters past U+10FFFF"
+}
