@@ -39,13 +39,18 @@ pub fn text_of(ranks: [Rank]) -> Text {
   claim spelling(result) == ranks
 
   var text = ""
+  write_all(edit text, ranks)
+  text
+}
+
+pub fn write_all(edit text: Text, ranks: [Rank]) {
+  claim spelling(text) == spelling(old text) + ranks
+
   for done, at in ranks {
-    invariant spelling(text) == ranks[..done]
+    invariant spelling(text) == spelling(old text) + ranks[..done]
 
     write(edit text, at)
   }
-
-  text
 }
 
 pub fn write(edit text: Text, at: Rank) {

@@ -1,0 +1,62 @@
+import charmap { Conflict, Rule, Table }
+import ./model { Place, Sketch, Zone }
+
+test "a pass shifts, replaces, expands and deletes" {
+  table = Table.new([
+    Rule.shift('Ａ', 'Ｚ', 'A'),
+    Rule.replace('‐', '―', "-"),
+    Rule.replace('ß', 'ß', "ss"),
+    Rule.delete('\0', '\u{1f}'),
+  ])
+
+  expect table.apply("Ｇroß\t—Ｚ–😀\0") == "Gross-Z-😀"
+  expect table.apply("") == ""
+}
+
+test "the rules of a pass apply at once" {
+  rot13 = Table.new([Rule.shift('a', 'm', 'n'), Rule.shift('n', 'z', 'a')])
+  expect rot13.apply("hello") == "uryyb"
+}
+
+test "an empty pass changes nothing" (text: Text) {
+  expect Table.new([]).apply(text) == text
+  expect Table.identity().apply(text) == text
+}
+
+test "a shift steps over the surrogates" {
+  expect Table.new([Rule.shift('a', 'b', '\u{d7ff}')]).apply("ab") == "\u{d7ff}\u{e000}"
+  expect Table.new([Rule.shift('\u{d7ff}', '\u{e000}', 'a')]).apply("\u{d7ff}\u{e000}") == "ab"
+}
+
+test "ranges may overlap where they agree" {
+  table = Table.new([Rule.shift('A', 'Z', 'a'), Rule.replace('Q', 'Q', "q")])
+  expect table.apply("PQR") == "pqr"
+}
+
+test "a rule that changes nothing still conflicts" {
+  expect Table.new([Rule.shift('a', 'z', 'a'), Rule.delete('q', 'q')]) fails :conflict(Conflict {
+    earlier: 0,
+    later: 1,
+    char: 'q',
+  })
+}
+
+test "a pass is refused just when the model finds a conflict" (zone: Zone, sketches: List<Sketch>) {
+  pass = sketches.map(sketch => zone.rule(sketch))
+  _ = Table.new(pass) catch problem {
+    :conflict(Conflict { earlier, later, char }) = problem else panic("only conflicts are drawn")
+    a = model.result_of(pass[earlier], char)
+    b = model.result_of(pass[later], char)
+    expect a is not none and b is not none and a != b
+    return
+  }
+
+  expect not model.has_conflict(pass)
+}
+
+test "a pass gives the model's text" (zone: Zone, sketches: List<Sketch>, places: List<Place>) {
+  pass = zone.pass(sketches)
+  text = (zone.probes() + places.map(at => zone.chars()[at])).map(char => "{char}").join("")
+  expect Table.new(pass).apply(text) == model.run(pass, text)
+  expect Table.new(pass.reversed()).apply(text) == model.run(pass, text)
+}
