@@ -3,6 +3,7 @@
 
 pub module
 
+import ./core/composing
 import ./core/mappings { Mapping }
 import ./core/ranks { spelling }
 import ./core/rules { follows, mapping_of }
@@ -33,7 +34,44 @@ pub fn Table.new(pass: [Rule]) -> Table fails Problem {
 pub fn Table.identity() -> Table { Table { mapping: Mapping.identity() } }
 
 pub fn Table.apply(self, text: Str) -> Text {
-  claim spelling(result) == @mapping.text_image(spelling(text))
+  claim spelling(result) == @output(spelling(text))
 
   @mapping.apply(text)
+}
+
+// Returns one table that does what this one does and then what `next` does.
+pub fn Table.then(self, next: Table) -> Table {
+  claim every text: Text {
+    result.output(spelling(text)) == next.output(@output(spelling(text)))
+  } by {
+    composing.composes_texts(result.mapping, @mapping, next.mapping, text)
+  }
+
+  Table { mapping: composing.compose(@mapping, next.mapping) }
+}
+
+// Returns one table that does what the tables do when they run in order.
+pub fn Table.compose(tables: [Table]) -> Table {
+  claim every text: Text {
+    result.output(spelling(text)) == output_in_order(tables, spelling(text))
+  }
+
+  var composed = Table.identity()
+  for done, table in tables {
+    invariant every text: Text {
+      composed.output(spelling(text)) == output_in_order(tables[..done], spelling(text))
+    }
+
+    composed = composed.then(table)
+  }
+
+  composed
+}
+
+// What a text becomes, with both spelled as the proofs see them.
+pub spec fn Table.output(self, text: [Int]) -> [Int] { @mapping.text_image(text) }
+
+pub spec fn output_in_order(tables: [Table], text: [Int]) -> [Int] {
+  last = tables.last() else return text
+  last.output(output_in_order(tables[..tables.size - 1], text))
 }

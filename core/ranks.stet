@@ -66,3 +66,7 @@ pub proof fn spelling_tells_texts_apart(a: Str, b: Str) {
 
   utf8_back(a, b)
 }
+
+pub proof fn spelling_has_ranks(text: Str) {
+  claim every at in spelling(text) { 0 <= at < char_count }
+}

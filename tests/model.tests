@@ -95,3 +95,9 @@ pub fn run(pass: [Rule], text: Str) -> Text {
 
   output
 }
+
+pub fn run_all(passes: [List<Rule>], text: Str) -> Text {
+  var output: Text = text
+  for pass in passes { output = run(pass, output) }
+  output
+}

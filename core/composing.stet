@@ -1,0 +1,78 @@
+// Composes two mappings, by splitting the runs of the first where their images cross from one run
+// of the second into the next.
+
+import ./actions { Action }
+import ./mappings { Mapping, Span }
+import ./ranks { Bound, Rank, char_count, spelling, spelling_has_ranks }
+
+pub fn compose(first: Mapping, second: Mapping) -> Mapping {
+  claim every at in 0..char_count { result.image(at) == second.text_image(first.image(at)) }
+
+  var composed = Mapping.identity(), start: Bound = 0
+  while start < char_count {
+    decreases char_count - start
+    invariant composed.ends_by(start)
+    invariant every at in 0..start { composed.image(at) == second.text_image(first.image(at)) }
+
+    span = composed_span(first, second, start)
+    composed.add(span.start, span.end, span.action)
+    start = span.end
+  }
+
+  composed
+}
+
+// Returns the characters from `start` that go through the same runs of both mappings.
+fn composed_span(first: Mapping, second: Mapping, start: Rank) -> Span {
+  claim result.start == start and result.is_sound()
+  claim every at in start..result.end {
+    result.action.image(at) == second.text_image(first.image(at))
+  }
+
+  run = first.run_at(start)
+  match run.action {
+    :replace(replacement) => {
+      Span { start, end: run.end, action: :replace(translate(second, replacement)) }
+    }
+
+    :shift(offset) => {
+      next = second.run_at(start + offset)
+      action: Action = match next.action {
+        :shift(further) => :shift(offset + further)
+        :replace(replacement) => :replace(replacement)
+      }
+
+      Span { start, end: min(run.end, next.end - offset), action }
+    }
+  }
+}
+
+fn translate(mapping: Mapping, text: [Rank]) -> List<Rank> {
+  claim result == mapping.text_image(text)
+
+  var output = List<Rank>()
+  for done, at in text {
+    invariant output == mapping.text_image(text[..done])
+
+    match mapping.run_at(at).action {
+      :shift(offset) => output.push(at + offset)
+      :replace(replacement) => output.extend(replacement)
+    }
+  }
+
+  output
+}
+
+// What holds for each character holds for a whole text.
+pub proof fn composes_texts(composed: Mapping, first: Mapping, second: Mapping, text: Str) {
+  require every at in 0..char_count { composed.image(at) == second.text_image(first.image(at)) }
+  claim composed.text_image(spelling(text)) == second.text_image(first.text_image(spelling(text)))
+
+  spelling_has_ranks(text)
+  composes_ranks(composed, first, second, spelling(text))
+}
+
+proof fn composes_ranks(composed: Mapping, first: Mapping, second: Mapping, text: [Int]) {
+  require every at in text { composed.image(at) == second.text_image(first.image(at)) }
+  claim composed.text_image(text) == second.text_image(first.text_image(text))
+}

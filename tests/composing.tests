@@ -1,0 +1,50 @@
+import charmap { Rule, Table }
+import ./model { Sketch, Zone }
+
+test "later passes see the output of earlier ones" {
+  narrow = Table.new([Rule.shift('！', '～', '!'), Rule.replace('ẞ', 'ẞ', "SS")])
+  lower = Table.new([Rule.shift('A', 'Z', 'a'), Rule.delete('0', '9')])
+  expect narrow.then(lower).apply("ＧROẞ１2！") == "gross!"
+  expect lower.then(narrow).apply("ＧROẞ１2！") == "GroSS1!"
+}
+
+test "a deleted character isn't brought back" {
+  remove = Table.new([Rule.delete('a', 'a')])
+  double = Table.new([Rule.replace('a', 'b', "aa")])
+  expect remove.then(double).apply("ab") == "aa"
+  expect double.then(remove).apply("ab") == ""
+}
+
+test "composing no tables changes nothing" (text: Text) {
+  expect Table.compose([]).apply(text) == text
+}
+
+test "a composed table gives the model's text" (zone: Zone, sketches: [List<Sketch>; 4]) {
+  passes = sketches.map(each => zone.pass(each))
+  table = Table.compose(passes.map(pass => Table.new(pass)))
+  for char in zone.probes() {
+    expect table.apply("{char}") == model.run_all(passes, "{char}")
+  }
+}
+
+test "passes over wide ranges compose correctly for every character" {
+  tables = [
+    Table.new([
+      Rule.shift('\0', '\u{10fffe}', '\u{1}'),
+      Rule.replace('\u{10ffff}', '\u{10ffff}', "\0"),
+    ]),
+    Table.new([
+      Rule.shift('\u{c000}', '\u{2ffff}', '\u{90}'),
+      Rule.delete('\u{40000}', '\u{4ffff}'),
+    ]),
+    Table.new([Rule.replace('\u{d000}', '\u{efff}', "ab"), Rule.shift('a', 'z', '\u{d7f0}')]),
+  ]
+
+  var text = ""
+  for code in 0..=0x10_ffff {
+    if Char.of(u32(code)) is some(char) { text.push_char(char) }
+  }
+
+  in_order = tables[2].apply(tables[1].apply(tables[0].apply(text)))
+  expect Table.compose(tables).apply(text) == in_order
+}
