@@ -6,7 +6,7 @@ pub module
 import ./core/composing
 import ./core/mappings { Mapping }
 import ./core/ranks { spelling }
-import ./core/rules { follows, mapping_of }
+import ./core/rules { follows, mapping_of, rules_of }
 
 pub type Range = rules.Range
 pub type Change = rules.Change
@@ -37,6 +37,15 @@ pub fn Table.apply(self, text: Str) -> Text {
   claim spelling(result) == @output(spelling(text))
 
   @mapping.apply(text)
+}
+
+// Returns a pass that makes this table: the fewest rules that cover just the characters that
+// change, in the order of their ranges.
+pub fn Table.rules(self) -> List<Rule> {
+  claim follows(@mapping, result)
+  claim every rule in result { not rule.is_backward() and not rule.shifts_too_far() }
+
+  rules_of(@mapping)
 }
 
 // Returns one table that does what this one does and then what `next` does.

@@ -76,7 +76,62 @@ pub fn Mapping.add(edit self, start: Bound, end: Bound, action: Action) {
     @image(at) == if start <= at < end { action.image(at) } else { (old self).image(at) }
   }
 
-  @spans.push(Span { start, end, action })
+  // Characters that the action leaves as they are stay out of the list.
+  var at: Bound = start
+  while at < end {
+    decreases end - at
+    invariant start <= at <= end and @ends_by(at)
+    invariant every each in 0..char_count {
+      @image(each) == if start <= each < at { action.image(each) } else { (old self).image(each) }
+    }
+
+    next = action.comparison_end(unchanged, at, end)
+    if not action.agrees_at(unchanged, at) { @append(at, next, action) }
+    at = next
+  }
+}
+
+// Lets the last span take as many of the new characters as it can, and makes a span of the rest.
+// Since every span grows as far as it can, the list is as short as it can be, and it depends only
+// on what each character becomes.
+fn Mapping.append(edit self, start: Bound, end: Bound, action: Action) {
+  proved require start < end and @ends_by(start) and action.fits(start, end)
+  claim @ends_by(end)
+  claim every at in 0..char_count {
+    @image(at) == if start <= at < end { action.image(at) } else { (old self).image(at) }
+  }
+
+  var rest: Bound = start
+  if edit @spans.last() is some(last) and last.end == start {
+    last.grow(end, action)
+    rest = last.end
+  }
+
+  if rest == end { return }
+
+  // One character that becomes one character could be written either way. It's always a shift.
+  if end - rest == 1 and action is :replace([only]) {
+    @spans.push(Span { start: rest, end, action: :shift(only - rest) })
+  } else {
+    @spans.push(Span { start: rest, end, action })
+  }
+}
+
+// Extends the span toward `limit`, for as long as it can do what `action` does.
+fn Span.grow(edit self, limit: Bound, action: Action) {
+  proved require @is_sound() and @end < limit and action.fits(@end, limit)
+  claim @is_sound() and @start == old @start and old @end <= @end <= limit
+  claim every at in @start..@end {
+    @action.image(at) == if at < old @end { (old @action).image(at) } else { action.image(at) }
+  }
+
+  // A lone character's shift turns into a replacement if the next one has the same result.
+  if @end - @start == 1 and @action is :shift(offset) {
+    replacement: Action = :replace([@start + offset])
+    if replacement.agrees_at(action, @end) { @action = replacement }
+  }
+
+  if @action.agrees_at(action, @end) { @end = @action.comparison_end(action, @end, limit) }
 }
 
 // The span at `index` decides its own characters, and those in the gap before it are unchanged.
@@ -97,5 +152,21 @@ proof fn images_around(spans: [Span], index: Int) {
 
   if spans.size > 0 {
     images_around(spans[..spans.size - 1], min(index, spans.size - 1))
+  }
+}
+
+pub proof fn Mapping.follows_its_spans(self) {
+  claim every span in @spans {
+    every at in span.start..span.end { @image(at) == span.action.image(at) }
+  }
+
+  claim every at in 0..char_count {
+    @image(at) == [at] or any span in @spans { span.covers(at) }
+  }
+
+  prove every i in 0..@spans.size {
+    every at in @spans[i].start..@spans[i].end { @image(at) == @spans[i].action.image(at) }
+  } by {
+    images_around(@spans, i)
   }
 }

@@ -1,9 +1,9 @@
-// The rules that a user declares, and how a pass of them becomes a Mapping.
+// The rules that a user declares, and how a pass of them turns into a Mapping and back.
 
 import ./actions { Action }
 import ./mappings { Mapping, Span }
 import ./passes
-import ./ranks { char_at, char_count, rank, ranks_of, spelling }
+import ./ranks { char_at, char_count, rank, ranks_of, spelling, text_of }
 
 // The characters from `first` to `last`, including both.
 pub data Range { first: Char, last: Char }
@@ -106,6 +106,21 @@ pub fn mapping_of(rules: [Rule]) -> Mapping fails Problem {
   }
 }
 
+pub fn rules_of(mapping: Mapping) -> List<Rule> {
+  claim follows(mapping, result)
+  claim every rule in result { not rule.is_backward() and not rule.shifts_too_far() }
+
+  var rules = List<Rule>()
+  for index, span in mapping.spans {
+    invariant rules.size == index and every i in 0..index { stands_for(mapping.spans[i], rules[i]) }
+
+    rules.push(rule_of(span))
+  }
+
+  proof mapping.follows_its_spans()
+  rules
+}
+
 spec fn stands_for(span: Span, rule: Rule) -> Bool {
   span.is_sound()
     and span.start == rank(rule.range.first)
@@ -126,4 +141,17 @@ fn span_of(rule: Rule, index: Size) -> Span fails Problem {
   }
 
   Span { start, end, action }
+}
+
+fn rule_of(span: Span) -> Rule {
+  proved require span.is_sound()
+  claim stands_for(span, result)
+
+  change: Change = match span.action {
+    :shift(offset) => :shift(char_at(span.start + offset))
+    :replace([]) => :delete
+    :replace(replacement) => :replace(text_of(replacement))
+  }
+
+  Rule { range: Range { first: char_at(span.start), last: char_at(span.end - 1) }, change }
 }
