@@ -5,10 +5,12 @@ pub module
 
 import ./core/composing
 import ./core/mappings { Mapping }
-import ./core/ranks { spelling }
+import ./core/queries
+import ./core/ranges { any_covers, are_tidy }
+import ./core/ranks { char_count, spelling }
 import ./core/rules { follows, mapping_of, rules_of }
 
-pub type Range = rules.Range
+pub type Range = ranges.Range
 pub type Change = rules.Change
 pub type Rule = rules.Rule
 pub type Conflict = rules.Conflict
@@ -76,6 +78,28 @@ pub fn Table.compose(tables: [Table]) -> Table {
 
   composed
 }
+
+// Returns the characters that two tables give different results, as the fewest ranges, in order.
+pub fn Table.differences(self, other: Table) -> List<Range> {
+  claim are_tidy(result)
+  claim every at in 0..char_count { any_covers(result, at) == (@image(at) != other.image(at)) }
+
+  queries.compare(@mapping, other.mapping, wants_alike: false)
+}
+
+// Two tables are `==` if they give the same output for every text.
+Table is Equal {
+  fn equals(self, other: Table) -> Bool {
+    claim if result {
+      every at in 0..char_count { @image(at) == other.image(at) }
+    }
+
+    @differences(other).is_empty()
+  }
+}
+
+// What the character of a rank becomes.
+pub spec fn Table.image(self, at: Int) -> [Int] { @mapping.image(at) }
 
 // What a text becomes, with both spelled as the proofs see them.
 pub spec fn Table.output(self, text: [Int]) -> [Int] { @mapping.text_image(text) }

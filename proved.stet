@@ -2,7 +2,9 @@
 // its proofs, and users can't import it.
 
 import ./charmap { Table, output_in_order }
-import ./core/ranks { spelling, spelling_tells_texts_apart }
+import ./core/ranks {
+  char_count, rank, spelling, spelling_has_ranks, spelling_of_one, spelling_tells_texts_apart,
+}
 
 pub fn composing_changes_no_output(tables: [Table], text: Str) -> Bool {
   claim result
@@ -26,4 +28,48 @@ pub fn then_runs_one_after_the_other(first: Table, second: Table, text: Str) -> 
   in_order = second.apply(first.apply(text))
   proof spelling_tells_texts_apart(at_once, in_order)
   at_once == in_order
+}
+
+pub fn differences_are_exact(a: Table, b: Table, char: Char) -> Bool {
+  claim result
+
+  is_listed = a.differences(b).any(range => range.has(char))
+  left = result_for(a, char)
+  right = result_for(b, char)
+  proof spelling_tells_texts_apart(left, right)
+  is_listed == (left != right)
+}
+
+pub fn equal_tables_give_the_same_text(a: Table, b: Table, text: Str) -> Bool {
+  claim result
+
+  left = a.apply(text)
+  right = b.apply(text)
+  prove if a == b { a.output(spelling(text)) == b.output(spelling(text)) } by {
+    same_images_give_same_text(a, b, text)
+  }
+
+  proof spelling_tells_texts_apart(left, right)
+  a != b or left == right
+}
+
+pub fn unequal_tables_have_a_difference(a: Table, b: Table) -> Bool {
+  claim result
+
+  a == b or a.differences(b).size > 0
+}
+
+fn result_for(table: Table, char: Char) -> Text {
+  claim spelling(result) == table.image(rank(char))
+
+  proof spelling_of_one(char)
+  table.apply("{char}")
+}
+
+proof fn same_images_give_same_text(a: Table, b: Table, text: Str) {
+  require every at in 0..char_count { a.image(at) == b.image(at) }
+  claim a.output(spelling(text)) == b.output(spelling(text))
+
+  spelling_has_ranks(text)
+  flat_map_same(spelling(text), at => a.image(at), spelling(text), at => b.image(at))
 }

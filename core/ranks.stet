@@ -70,3 +70,9 @@ pub proof fn spelling_tells_texts_apart(a: Str, b: Str) {
 pub proof fn spelling_has_ranks(text: Str) {
   claim every at in spelling(text) { 0 <= at < char_count }
 }
+
+pub proof fn spelling_of_one(char: Char) {
+  claim spelling("{char}") == [Int(rank(char))]
+
+  utf8_one(Int(char))
+}

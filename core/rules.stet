@@ -3,10 +3,8 @@
 import ./actions { Action }
 import ./mappings { Mapping, Span }
 import ./passes
+import ./ranges { Range }
 import ./ranks { char_at, char_count, rank, ranks_of, spelling, text_of }
-
-// The characters from `first` to `last`, including both.
-pub data Range { first: Char, last: Char }
 
 pub type Change = shift(Char) | replace(Text) | delete
 
@@ -29,8 +27,6 @@ Problem is Shown {
   }
 }
 
-pub fn Range.has(self, char: Char) -> Bool { @first <= char <= @last }
-
 // Turns `first` into `to`, the next character into the one after `to`, and so on up to `last`.
 pub fn Rule.shift(first: Char, last: Char, to: Char) -> Rule {
   Rule { range: Range { first, last }, change: :shift(to) }
@@ -45,8 +41,6 @@ pub fn Rule.replace(first: Char, last: Char, text: Str) -> Rule {
 pub fn Rule.delete(first: Char, last: Char) -> Rule {
   Rule { range: Range { first, last }, change: :delete }
 }
-
-pub spec fn Range.covers(self, at: Int) -> Bool { rank(@first) <= at <= rank(@last) }
 
 // What the rule says that the character at `at` becomes.
 pub spec fn Rule.image(self, at: Int) -> [Int] {

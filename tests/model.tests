@@ -56,7 +56,7 @@ pub fn Zone.pass(self, sketches: [Sketch]) -> List<Rule> {
   var pass = List<Rule>()
   for sketch in sketches {
     rule = @rule(sketch)
-    if not has_conflict(pass + [rule]) { pass.push(rule) }
+    if not pass.any(earlier => conflict(earlier, rule)) { pass.push(rule) }
   }
 
   pass
@@ -79,11 +79,10 @@ pub fn result_of(rule: Rule, char: Char) -> Text? {
   }
 }
 
-pub fn has_conflict(pass: [Rule]) -> Bool {
-  pass.flat_map(rule => chars_in(rule.range)).any(char => {
-    results = pass.filter_map(rule => result_of(rule, char))
-    results.any(each => each != results[0])
-  })
+pub fn has_conflict(pass: [Rule]) -> Bool { pass.any(a => pass.any(b => conflict(a, b))) }
+
+fn conflict(a: Rule, b: Rule) -> Bool {
+  chars_in(a.range).any(char => result_of(b, char) is some(text) and result_of(a, char) != text)
 }
 
 pub fn run(pass: [Rule], text: Str) -> Text {
@@ -100,4 +99,13 @@ pub fn run_all(passes: [List<Rule>], text: Str) -> Text {
   var output: Text = text
   for pass in passes { output = run(pass, output) }
   output
+}
+
+// Lists the characters of some ranges, and expects the ranges to be in order and not to touch.
+pub fn chars_of(ranges: [Range]) -> List<Char> {
+  for i in 1..ranges.size {
+    expect next_char(ranges[i - 1].last) is some(gap) and gap < ranges[i].first
+  }
+
+  ranges.flat_map(range => chars_in(range))
 }
