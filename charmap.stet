@@ -7,7 +7,7 @@ import ./core/composing
 import ./core/mappings { Mapping }
 import ./core/queries
 import ./core/ranges { any_covers, are_tidy }
-import ./core/ranks { char_count, spelling }
+import ./core/ranks { char_count, rank, spelling }
 import ./core/rules { follows, mapping_of, rules_of }
 
 pub type Range = ranges.Range
@@ -15,6 +15,9 @@ pub type Change = rules.Change
 pub type Rule = rules.Rule
 pub type Conflict = rules.Conflict
 pub type Problem = rules.Problem
+
+// An unstable table comes with a character whose output changes when the table is applied again.
+pub type Stability = stable | unstable(Char)
 
 // Says what text each character becomes.
 pub type Table { mapping: Mapping }
@@ -98,6 +101,21 @@ Table is Equal {
   }
 }
 
+// Says whether applying the table twice always gives the same text as applying it once. If it
+// doesn't, this returns the first character that shows it.
+pub fn Table.stability(self) -> Stability {
+  claim match result {
+    :stable => every at in 0..char_count { @settles(at) }
+    :unstable(char) => not @settles(rank(char)) and every at in 0..rank(char) { @settles(at) }
+  }
+
+  twice = Table { mapping: composing.compose(@mapping, @mapping) }
+  if @differences(twice).first() is some(range) { :unstable(range.first) } else { :stable }
+}
+
+// Says whether a second application leaves a character's result as it is.
+pub spec fn Table.settles(self, at: Int) -> Bool { @output(@image(at)) == @image(at) }
+
 // What the character of a rank becomes.
 pub spec fn Table.image(self, at: Int) -> [Int] { @mapping.image(at) }
 
@@ -107,4 +125,12 @@ pub spec fn Table.output(self, text: [Int]) -> [Int] { @mapping.text_image(text)
 pub spec fn output_in_order(tables: [Table], text: [Int]) -> [Int] {
   last = tables.last() else return text
   last.output(output_in_order(tables[..tables.size - 1], text))
+}
+
+// A table that settles every character settles every text.
+pub proof fn Table.settles_texts(self, text: Str) {
+  require every at in 0..char_count { @settles(at) }
+  claim @output(@output(spelling(text))) == @output(spelling(text))
+
+  composing.composes_texts(@mapping, @mapping, @mapping, text)
 }

@@ -59,6 +59,25 @@ pub fn unequal_tables_have_a_difference(a: Table, b: Table) -> Bool {
   a == b or a.differences(b).size > 0
 }
 
+pub fn a_stable_table_changes_nothing_again(table: Table, text: Str) -> Bool {
+  claim result
+
+  if table.stability() is not :stable { return true }
+  once = table.apply(text)
+  twice = table.apply(once)
+  proof table.settles_texts(text)
+  proof spelling_tells_texts_apart(once, twice)
+  once == twice
+}
+
+pub fn an_unstable_table_is_shown_to_be(table: Table) -> Bool {
+  claim result
+
+  :unstable(char) = table.stability() else return true
+  once = result_for(table, char)
+  table.apply(once) != once
+}
+
 fn result_for(table: Table, char: Char) -> Text {
   claim spelling(result) == table.image(rank(char))
 

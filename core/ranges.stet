@@ -19,8 +19,9 @@ pub spec fn any_covers(ranges: [Range], at: Int) -> Bool {
 
 // Says whether the ranges are in order, with none empty and no two touching.
 pub spec fn are_tidy(ranges: [Range]) -> Bool {
-  (every range in ranges { range.first <= range.last })
-    and every i in 1..ranges.size { rank(ranges[i - 1].last) + 1 < rank(ranges[i].first) }
+  (every range in ranges { range.first <= range.last }) and every i in 0..ranges.size {
+    every j in i + 1..ranges.size { rank(ranges[i].last) + 1 < rank(ranges[j].first) }
+  }
 }
 
 pub spec fn end_by(ranges: [Range], bound: Int) -> Bool {
