@@ -7,7 +7,7 @@ import ./core/composing
 import ./core/mappings { Mapping }
 import ./core/queries
 import ./core/ranges { any_covers, are_tidy }
-import ./core/ranks { char_count, rank, spelling }
+import ./core/ranks { char_count, rank, ranks_of, spelling }
 import ./core/rules { follows, mapping_of, rules_of }
 
 pub type Range = ranges.Range
@@ -80,6 +80,24 @@ pub fn Table.compose(tables: [Table]) -> Table {
   }
 
   composed
+}
+
+// Returns the characters that each become exactly `text`, as the fewest ranges, in order. That
+// includes a character that's left as it is, and for "" it's the ones that are deleted.
+pub fn Table.sources_of(self, text: Str) -> List<Range> {
+  claim are_tidy(result)
+  claim every at in 0..char_count { any_covers(result, at) == (@image(at) == spelling(text)) }
+
+  queries.sources_of(@mapping, ranks_of(text))
+}
+
+// Returns the characters that put `char` in the output, alone or as part of an expansion, as the
+// fewest ranges, in order. If there are none, no output ever contains it.
+pub fn Table.sources_containing(self, char: Char) -> List<Range> {
+  claim are_tidy(result)
+  claim every at in 0..char_count { any_covers(result, at) == @image(at).has(rank(char)) }
+
+  queries.sources_containing(@mapping, rank(char))
 }
 
 // Returns the characters that two tables give different results, as the fewest ranges, in order.

@@ -78,6 +78,30 @@ pub fn an_unstable_table_is_shown_to_be(table: Table) -> Bool {
   table.apply(once) != once
 }
 
+pub fn sources_are_exact(table: Table, text: Str, char: Char) -> Bool {
+  claim result
+
+  is_listed = table.sources_of(text).any(range => range.has(char))
+  output = result_for(table, char)
+  proof spelling_tells_texts_apart(output, text)
+  is_listed == (output == text)
+}
+
+pub fn containing_sources_are_exact(table: Table, wanted: Char, char: Char) -> Bool {
+  claim result
+
+  is_listed = table.sources_containing(wanted).any(range => range.has(char))
+  is_listed == result_for(table, char).char_list().has(wanted)
+}
+
+pub fn a_character_without_sources_never_comes_out(table: Table, banned: Char, text: Str) -> Bool {
+  claim result
+
+  if table.sources_containing(banned).size > 0 { return true }
+  proof spelling_has_ranks(text)
+  not table.apply(text).char_list().has(banned)
+}
+
 fn result_for(table: Table, char: Char) -> Text {
   claim spelling(result) == table.image(rank(char))
 

@@ -2,7 +2,7 @@
 
 import ./mappings { Mapping }
 import ./ranges { Range, any_covers, are_tidy, end_by, include }
-import ./ranks { Bound, char_count }
+import ./ranks { Bound, Rank, char_count }
 
 // Returns the characters that two mappings treat alike, or else those that they don't.
 pub fn compare(a: Mapping, b: Mapping, wants_alike: Bool) -> List<Range> {
@@ -24,6 +24,45 @@ pub fn compare(a: Mapping, b: Mapping, wants_alike: Bool) -> List<Range> {
     end = left.action.comparison_end(right.action, start, min(left.end, right.end))
     if left.action.agrees_at(right.action, start) == wants_alike { include(edit found, start, end) }
     start = end
+  }
+
+  found
+}
+
+// Returns the characters that become exactly `text`. Those are the ones on which the mapping agrees
+// with one that turns every character into it.
+pub fn sources_of(mapping: Mapping, take text: List<Rank>) -> List<Range> {
+  claim are_tidy(result)
+  claim every at in 0..char_count { any_covers(result, at) == (mapping.image(at) == old text) }
+
+  var constant = Mapping.identity()
+  constant.add(0, char_count, :replace(text))
+  compare(mapping, constant, wants_alike: true)
+}
+
+// Returns the characters that become something with `wanted` in it.
+pub fn sources_containing(mapping: Mapping, wanted: Rank) -> List<Range> {
+  claim are_tidy(result)
+  claim every at in 0..char_count { any_covers(result, at) == mapping.image(at).has(wanted) }
+
+  var found = List<Range>(), start: Bound = 0
+  while start < char_count {
+    decreases char_count - start
+    invariant are_tidy(found) and end_by(found, start)
+    invariant every at in 0..char_count {
+      any_covers(found, at) == (at < start and mapping.image(at).has(wanted))
+    }
+
+    run = mapping.run_at(start)
+    match run.action {
+      :replace(replacement) => if replacement.has(wanted) { include(edit found, start, run.end) }
+      :shift(offset) => {
+        source = wanted - offset
+        if start <= source < run.end { include(edit found, source, source + 1) }
+      }
+    }
+
+    start = run.end
   }
 
   found
