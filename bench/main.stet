@@ -1,0 +1,57 @@
+// Times the package on long texts, and on the largest tables that there can be.
+
+import charmap { Rule, Table }
+
+fn timed<T, E>(label: Str, work: fn() -> T fails E) -> T fails E {
+  start = Clock.monotonic()
+  value = work()
+  Console.print("{(Clock.monotonic() - start).ms().text().pad_start(6)} ms  {label}")
+  value
+}
+
+fn time_texts() {
+  cleanup = Table.compose([
+    Table.new([Rule.shift('！', '～', '!'), Rule.replace('ß', 'ß', "ss")]),
+    Table.new([Rule.shift('٠', '٩', '0'), Rule.shift('०', '९', '0')]),
+    Table.new([Rule.delete('\0', '\u{1f}'), Rule.shift('A', 'Z', 'a')]),
+  ])
+
+  for (name, line) in [
+    ("English", "The Quick Brown Fox jumps over the lazy dog, 42 times.\n"),
+    ("mixed text", "Ｇroße Straße ٤٢, 東京都千代田区１丁目, Привет, мир\n"),
+  ] {
+    text = line.repeat(100_000_000 / line.size)
+    output = timed("apply to 100 MB of {name}", () => cleanup.apply(text))
+    if output.contains("\n") { panic("a control character was left") }
+  }
+}
+
+// Reversing all the characters takes a rule for each, since no two can be merged.
+fn time_largest_tables() {
+  var chars = List<Char>(), text = ""
+  for code in 0..=0x10_ffff {
+    if Char.of(u32(code)) is some(char) { chars.push(char) }
+  }
+
+  for char in chars { text.push_char(char) }
+
+  var pass = List<Rule>()
+  for at, char in chars.reversed() { pass.push(Rule.shift(char, char, chars[at])) }
+
+  mirror = timed("declare {pass.size.with_commas()} rules", () => Table.new(pass))
+  answers = [
+    timed("list them", () => mirror.rules()).size == pass.size,
+    timed("apply them to every character", () => mirror.apply(text)).size == text.size,
+    timed("compose them with themselves", () => mirror.then(mirror)) == Table.identity(),
+    timed("find differences", () => mirror.differences(Table.identity())).size == 1,
+    timed("check stability", () => mirror.stability()) == :unstable('\0'),
+    timed("find sources", () => mirror.sources_of("a")).size == 1,
+  ]
+
+  if answers.has(false) { panic("wrong answers: {answers}") }
+}
+
+fn main() {
+  time_texts()
+  time_largest_tables()
+}
