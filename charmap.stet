@@ -3,6 +3,7 @@
 
 pub module
 
+import ./core/applying { Shortcuts }
 import ./core/composing
 import ./core/mappings { Mapping }
 import ./core/queries
@@ -20,7 +21,10 @@ pub type Problem = rules.Problem
 pub type Stability = stable | unstable(Char)
 
 // Says what text each character becomes.
-pub type Table { mapping: Mapping }
+pub type Table { mapping: Mapping, shortcuts: Shortcuts }
+  claim @shortcuts.agree_with(@mapping)
+
+fn Table.of(take mapping: Mapping) -> Table { Table { shortcuts: Shortcuts.of(mapping), mapping } }
 
 // Makes the table of one pass. Its rules apply all at once, so their order doesn't matter, and one
 // rule's output is never another's input. A character that no rule covers is left as it is.
@@ -32,16 +36,16 @@ pub fn Table.new(pass: [Rule]) -> Table fails Problem {
 
   claim if fails Problem(problem) { problem.is_in(pass) }
 
-  Table { mapping: mapping_of(pass) }
+  Table.of(mapping_of(pass))
 }
 
 // The table that changes nothing.
-pub fn Table.identity() -> Table { Table { mapping: Mapping.identity() } }
+pub fn Table.identity() -> Table { Table.of(Mapping.identity()) }
 
 pub fn Table.apply(self, text: Str) -> Text {
   claim spelling(result) == @output(spelling(text))
 
-  @mapping.apply(text)
+  applying.apply(@mapping, @shortcuts, text)
 }
 
 // Returns a pass that makes this table: the fewest rules that cover just the characters that
@@ -61,7 +65,7 @@ pub fn Table.then(self, next: Table) -> Table {
     composing.composes_texts(result.mapping, @mapping, next.mapping, text)
   }
 
-  Table { mapping: composing.compose(@mapping, next.mapping) }
+  Table.of(composing.compose(@mapping, next.mapping))
 }
 
 // Returns one table that does what the tables do when they run in order.
@@ -127,7 +131,7 @@ pub fn Table.stability(self) -> Stability {
     :unstable(char) => not @settles(rank(char)) and every at in 0..rank(char) { @settles(at) }
   }
 
-  twice = Table { mapping: composing.compose(@mapping, @mapping) }
+  twice = Table.of(composing.compose(@mapping, @mapping))
   if @differences(twice).first() is some(range) { :unstable(range.first) } else { :stable }
 }
 

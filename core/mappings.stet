@@ -1,7 +1,7 @@
 // Says what every character becomes, as a sorted list of the spans of characters that change.
 
 import ./actions { Action, unchanged }
-import ./ranks { Bound, Rank, char_count, rank, spelling, write, write_all }
+import ./ranks { Bound, Rank, char_count }
 
 pub data Span { start: Bound, end: Bound, action: Action }
 
@@ -48,24 +48,6 @@ pub fn Mapping.run_at(self, at: Rank) -> Run {
   span = @spans.get(index) else return Run { end: char_count, action: unchanged }
   if at < span.start { return Run { end: span.start, action: unchanged } }
   Run { end: span.end, action: span.action }
-}
-
-pub fn Mapping.apply(self, text: Str) -> Text {
-  claim spelling(result) == @text_image(spelling(text))
-
-  var output = ""
-  output.reserve(text.size)
-  for char in text.chars {
-    invariant spelling(output) + @text_image(spelling(_rest)) == @text_image(spelling(text))
-
-    at = rank(char)
-    match @run_at(at).action {
-      :shift(offset) => write(edit output, at + offset)
-      :replace(replacement) => write_all(edit output, replacement)
-    }
-  }
-
-  output
 }
 
 // Gives an action to start..end, which has to come after all the characters that change so far.

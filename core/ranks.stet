@@ -53,7 +53,8 @@ pub fn write_all(edit text: Text, ranks: [Rank]) {
   }
 }
 
-pub fn write(edit text: Text, at: Rank) {
+// Inlining this more than doubles the speed of applying a table to ASCII.
+pub inline fn write(edit text: Text, at: Rank) {
   claim spelling(text) == spelling(old text) + [at]
 
   proof utf8_push(text, Int(char_at(at)))

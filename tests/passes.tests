@@ -60,3 +60,12 @@ test "a pass gives the model's text" (zone: Zone, sketches: List<Sketch>, places
   expect Table.new(pass).apply(text) == model.run(pass, text)
   expect Table.new(pass.reversed()).apply(text) == model.run(pass, text)
 }
+
+test "characters move into and out of ASCII" {
+  table = Table.new([
+    Rule.shift('~', '\u{81}', '\u{7f}'),
+    Rule.replace('é', 'é', "e"),
+    Rule.shift('y', 'y', 'ÿ'),
+  ])
+  expect table.apply("~\u{7f}\u{80}éy") == "\u{7f}\u{80}\u{81}eÿ"
+}
