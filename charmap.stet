@@ -3,6 +3,8 @@
 
 pub module
 
+must not panic
+
 import ./core/applying { Shortcuts }
 import ./core/composing
 import ./core/mappings { Mapping }
@@ -115,9 +117,7 @@ pub fn Table.differences(self, other: Table) -> List<Range> {
 // Two tables are `==` if they give the same output for every text.
 Table is Equal {
   fn equals(self, other: Table) -> Bool {
-    claim if result {
-      every at in 0..char_count { @image(at) == other.image(at) }
-    }
+    claim result == every at in 0..char_count { @image(at) == other.image(at) }
 
     @differences(other).is_empty()
   }

@@ -1,9 +1,64 @@
 // The package's promises, stated about the text that `apply` returns. This file is only here for
 // its proofs, and users can't import it.
 
-import ./charmap { Table, output_in_order }
+import ./charmap { Rule, Table, output_in_order }
 import ./core/ranks {
   char_count, rank, spelling, spelling_has_ranks, spelling_of_one, spelling_tells_texts_apart,
+}
+
+pub fn the_identity_changes_nothing(text: Str) -> Bool {
+  claim result
+
+  output = Table.identity().apply(text)
+  proof spelling_tells_texts_apart(output, text)
+  output == text
+}
+
+pub fn other_characters_are_left_alone(pass: [Rule], char: Char) -> Bool {
+  claim if succeeds { result }
+
+  output = result_for(Table.new(pass), char)
+  proof spelling_of_one(char)
+  proof spelling_tells_texts_apart(output, "{char}")
+  pass.any(rule => rule.range.has(char)) or output == "{char}"
+}
+
+pub fn deletions_are_obeyed(pass: [Rule], first: Char, last: Char, char: Char) -> Bool {
+  require pass.has(Rule.delete(first, last)) and first <= char <= last
+  claim if succeeds { result }
+
+  output = result_for(Table.new(pass), char)
+  proof spelling_tells_texts_apart(output, "")
+  output == ""
+}
+
+pub fn replacements_are_obeyed(
+  pass: [Rule],
+  first: Char,
+  last: Char,
+  text: Str,
+  char: Char,
+) -> Bool {
+  require pass.has(Rule.replace(first, last, text)) and first <= char <= last
+  claim if succeeds { result }
+
+  output = result_for(Table.new(pass), char)
+  proof spelling_tells_texts_apart(output, text)
+  output == text
+}
+
+pub fn shifts_are_obeyed(pass: [Rule], first: Char, last: Char, to: Char, char: Char) -> Bool {
+  require pass.has(Rule.shift(first, last, to)) and first <= char <= last
+  claim if succeeds { result }
+
+  [shifted] = result_for(Table.new(pass), char).char_list() else return false
+  rank(shifted) - rank(to) == rank(char) - rank(first)
+}
+
+pub fn listed_rules_make_the_same_table(table: Table) -> Bool {
+  claim succeeds and result
+
+  Table.new(table.rules()) == table
 }
 
 pub fn composing_changes_no_output(tables: [Table], text: Str) -> Bool {

@@ -13,7 +13,19 @@ pub type Rank = Int where 0 <= it < char_count
 pub type Bound = Int where 0 <= it <= char_count
 
 pub fn rank(char: Char) -> Rank {
+  claim result == chars_before(Int(char))
+
   if Int(char) < first_surrogate { Int(char) } else { Int(char) - surrogate_count }
+}
+
+spec fn chars_before(code: Int) -> Int {
+  claim result == max(code, 0) - min(max(code - 0xd800, 0), 0x800)
+
+  if code <= 0 {
+    0
+  } else {
+    chars_before(code - 1) + Int(not (0xd800 <= code - 1 <= 0xdfff))
+  }
 }
 
 pub fn char_at(at: Rank) -> Char {
