@@ -10,8 +10,9 @@ import ./core/composing
 import ./core/mappings { Mapping }
 import ./core/queries
 import ./core/ranges { any_covers, are_tidy }
-import ./core/ranks { char_count, rank, ranks_of, spelling }
+import ./core/ranks { char_at, char_count, rank, ranks_of, spelling }
 import ./core/rules { follows, mapping_of, rules_of }
+import ./core/settling { first_unsettled, settles }
 
 pub type Range = ranges.Range
 pub type Change = rules.Change
@@ -127,16 +128,13 @@ Table is Equal {
 // doesn't, this returns the first character that shows it.
 pub fn Table.stability(self) -> Stability {
   claim match result {
-    :stable => every at in 0..char_count { @settles(at) }
-    :unstable(char) => not @settles(rank(char)) and every at in 0..rank(char) { @settles(at) }
+    :stable => every at in 0..char_count { settles(@mapping, at) }
+    :unstable(char) => not settles(@mapping, rank(char))
+      and every at in 0..rank(char) { settles(@mapping, at) }
   }
 
-  twice = Table.of(composing.compose(@mapping, @mapping))
-  if @differences(twice).first() is some(range) { :unstable(range.first) } else { :stable }
+  if first_unsettled(@mapping) is some(at) { :unstable(char_at(at)) } else { :stable }
 }
-
-// Says whether a second application leaves a character's result as it is.
-pub spec fn Table.settles(self, at: Int) -> Bool { @output(@image(at)) == @image(at) }
 
 // What the character of a rank becomes.
 pub spec fn Table.image(self, at: Int) -> [Int] { @mapping.image(at) }
@@ -151,7 +149,7 @@ pub spec fn output_in_order(tables: [Table], text: [Int]) -> [Int] {
 
 // A table that settles every character settles every text.
 pub proof fn Table.settles_texts(self, text: Str) {
-  require every at in 0..char_count { @settles(at) }
+  require every at in 0..char_count { settles(@mapping, at) }
   claim @output(@output(spelling(text))) == @output(spelling(text))
 
   composing.composes_texts(@mapping, @mapping, @mapping, text)

@@ -54,10 +54,7 @@ fn translate(mapping: Mapping, text: [Rank]) -> List<Rank> {
   for done, at in text {
     invariant output == mapping.text_image(text[..done])
 
-    match mapping.run_at(at).action {
-      :shift(offset) => output.push(at + offset)
-      :replace(replacement) => output.extend(replacement)
-    }
+    mapping.push_image(at, edit output)
   }
 
   output

@@ -50,6 +50,15 @@ pub fn Mapping.run_at(self, at: Rank) -> Run {
   Run { end: span.end, action: span.action }
 }
 
+pub fn Mapping.push_image(self, at: Rank, edit output: List<Rank>) {
+  claim output == old output + @image(at)
+
+  match @run_at(at).action {
+    :shift(offset) => output.push(at + offset)
+    :replace(replacement) => output.extend(replacement)
+  }
+}
+
 // Gives an action to start..end, which has to come after all the characters that change so far.
 pub fn Mapping.add(edit self, start: Bound, end: Bound, action: Action) {
   proved require start < end and @ends_by(start) and action.fits(start, end)

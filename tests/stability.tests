@@ -23,6 +23,12 @@ test "an expansion can be stable though all of its characters change" {
   expect Table.new([Rule.replace('a', 'a', "ab"), Rule.delete('b', 'b')]).stability() == :stable
 }
 
+test "a long replacement is checked without expanding it twice" {
+  long = "a".repeat(200_000)
+  expect Table.new([Rule.replace('a', 'a', long)]).stability() == :unstable('a')
+  expect Table.new([Rule.replace('b', 'b', long)]).stability() == :stable
+}
+
 test "stability is the model's" (zone: Zone, sketches: [List<Sketch>; 2]) {
   passes = sketches.map(each => zone.pass(each))
   var expected = Stability.stable
