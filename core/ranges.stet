@@ -5,6 +5,16 @@ import ./ranks { Bound, Rank, char_at, char_count, rank }
 // The characters from `first` to `last`, including both.
 pub data Range { first: Char, last: Char }
 
+Range is Shown {
+  fn text(self) -> Text {
+    if @first == @last { code_of(@first) } else { "{code_of(@first)}..{code_of(@last)}" }
+  }
+}
+
+// Characters are shown by number, since those that get cleaned up are often invisible or look
+// alike.
+pub fn code_of(char: Char) -> Text { "U+{Int(char).hex(4).upper_ascii()}" }
+
 pub fn Range.has(self, char: Char) -> Bool {
   claim result == @covers(rank(char))
 

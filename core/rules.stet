@@ -3,12 +3,22 @@
 import ./actions { Action }
 import ./mappings { Mapping, Span }
 import ./passes
-import ./ranges { Range }
+import ./ranges { Range, code_of }
 import ./ranks { char_at, char_count, rank, ranks_of, spelling, text_of }
 
 pub type Change = shift(Char) | replace(Text) | delete
 
 pub data Rule { range: Range, change: Change }
+
+Rule is Shown {
+  fn text(self) -> Text {
+    match @change {
+      :shift(to) => "shift {@range} to {code_of(to)}"
+      :replace(text) => "replace {@range} with [{text.char_list().map(code_of).join(" ")}]"
+      :delete => "delete {@range}"
+    }
+  }
+}
 
 // Two rules, by their positions in the pass, and a character that they give different results.
 pub data Conflict { earlier: Size, later: Size, char: Char }
@@ -22,7 +32,7 @@ Problem is Shown {
       :backward_range(index) => "the range of rule {index} ends before it starts"
       :shift_too_far(index) => "rule {index} shifts characters past U+10FFFF"
       :conflict(Conflict { earlier, later, char }) =>
-        "rules {earlier} and {later} give U+{Int(char).hex(4).upper_ascii()} different results"
+        "rules {earlier} and {later} give {code_of(char)} different results"
     }
   }
 }

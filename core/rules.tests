@@ -18,3 +18,9 @@ test "problems are worded for people" {
   expect "{Problem.backward_range(1)}" == "the range of rule 1 ends before it starts"
   expect "{Problem.shift_too_far(3)}" == "rule 3 shifts characters past U+10FFFF"
 }
+
+test "rules are shown by their code points" {
+  expect "{Rule.shift('A', 'Z', 'a')}" == "shift U+0041..U+005A to U+0061"
+  expect "{Rule.replace('ß', 'ß', "ss")}" == "replace U+00DF with [U+0073 U+0073]"
+  expect "{Rule.delete('\0', '\u{10ffff}')}" == "delete U+0000..U+10FFFF"
+}
