@@ -1,4 +1,4 @@
-// Times the package on long texts, and on the largest tables that there can be.
+// Runs the package on long texts and on a table with a rule for every character, and times it.
 
 import charmap { Rule, Table }
 
@@ -16,13 +16,22 @@ fn time_texts() {
     Table.new([Rule.delete('\0', '\u{1f}'), Rule.shift('A', 'Z', 'a')]),
   ])
 
-  for (name, line) in [
-    ("English", "The Quick Brown Fox jumps over the lazy dog, 42 times.\n"),
-    ("mixed text", "Ｇroße Straße ٤٢, 東京都千代田区１丁目, Привет, мир\n"),
+  for (name, line, cleaned) in [
+    (
+      "English",
+      "The Quick Brown Fox jumps over the lazy dog, 42 times.\n",
+      "the quick brown fox jumps over the lazy dog, 42 times.",
+    ),
+    (
+      "mixed text",
+      "Ｇroße Straße ٤٢, 東京都千代田区１丁目, Привет, мир\n",
+      "grosse strasse 42, 東京都千代田区1丁目, Привет, мир",
+    ),
   ] {
-    text = line.repeat(100_000_000 / line.size)
+    count = 100_000_000 / line.size
+    text = line.repeat(count)
     output = timed("apply to 100 MB of {name}", () => cleanup.apply(text))
-    if output.contains("\n") { panic("a control character was left") }
+    if output != cleaned.repeat(count) { panic("wrong output for {name}") }
   }
 }
 
@@ -41,7 +50,8 @@ fn time_largest_tables() {
   mirror = timed("declare {pass.size.with_commas()} rules", () => Table.new(pass))
   answers = [
     timed("list them", () => mirror.rules()).size == pass.size,
-    timed("apply them to every character", () => mirror.apply(text)).size == text.size,
+    timed("apply them to every character", () => mirror.apply(text)).char_list()
+      == chars.reversed(),
     timed("compose them with themselves", () => mirror.then(mirror)) == Table.identity(),
     timed("find differences", () => mirror.differences(Table.identity())).size == 1,
     timed("check stability", () => mirror.stability()) == :unstable('\0'),
