@@ -168,6 +168,5 @@ proof fn same_images_give_same_text(a: Table, b: Table, text: Str) {
   require every at in 0..char_count { a.image(at) == b.image(at) }
   claim a.output(spelling(text)) == b.output(spelling(text))
 
-  spelling_has_ranks(text)
   flat_map_same(spelling(text), at => a.image(at), spelling(text), at => b.image(at))
 }

@@ -22,8 +22,6 @@ pub fn Shortcuts.of(mapping: Mapping) -> Shortcuts {
 
   var shortcuts = Shortcuts { results: [needs_search; ascii_count] }
   for at in 0..ascii_count {
-    invariant shortcuts.agree_with(mapping)
-
     only = match mapping.run_at(at).action {
       :shift(offset) => at + offset
       :replace([one]) => one

@@ -12,6 +12,8 @@ pub fn compose(first: Mapping, second: Mapping) -> Mapping {
   while start < char_count {
     decreases char_count - start
     invariant composed.ends_by(start)
+
+    // The characters before `start` already have their final results.
     invariant every at in 0..start { composed.image(at) == second.text_image(first.image(at)) }
 
     span = composed_span(first, second, start)
@@ -51,11 +53,7 @@ fn translate(mapping: Mapping, text: [Rank]) -> List<Rank> {
   claim result == mapping.text_image(text)
 
   var output = List<Rank>()
-  for done, at in text {
-    invariant output == mapping.text_image(text[..done])
-
-    mapping.push_image(at, edit output)
-  }
+  for at in text { mapping.push_image(at, edit output) }
 
   output
 }

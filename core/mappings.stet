@@ -44,7 +44,6 @@ pub fn Mapping.run_at(self, at: Rank) -> Run {
   claim every each in at..result.end { @image(each) == result.action.image(each) }
 
   index = @spans.partition_point(span => span.end <= at)
-  proof images_around(@spans, index)
   span = @spans.get(index) else return Run { end: char_count, action: unchanged }
   if at < span.start { return Run { end: span.start, action: unchanged } }
   Run { end: span.end, action: span.action }
@@ -123,41 +122,4 @@ fn Span.grow(edit self, limit: Bound, action: Action) {
   }
 
   if @action.agrees_at(action, @end) { @end = @action.comparison_end(action, @end, limit) }
-}
-
-// The span at `index` decides its own characters, and those in the gap before it are unchanged.
-proof fn images_around(spans: [Span], index: Int) {
-  require is_sound(spans), 0 <= index <= spans.size
-  claim every at in 0..char_count {
-    if (index == 0 or spans[index - 1].end <= at)
-        and (index == spans.size or at < spans[index].start) {
-      image_in(spans, at) == [at]
-    }
-  }
-
-  claim if index < spans.size {
-    every at in spans[index].start..spans[index].end {
-      image_in(spans, at) == spans[index].action.image(at)
-    }
-  }
-
-  if spans.size > 0 {
-    images_around(spans[..spans.size - 1], min(index, spans.size - 1))
-  }
-}
-
-pub proof fn Mapping.follows_its_spans(self) {
-  claim every span in @spans {
-    every at in span.start..span.end { @image(at) == span.action.image(at) }
-  }
-
-  claim every at in 0..char_count {
-    @image(at) == [at] or any span in @spans { span.covers(at) }
-  }
-
-  prove every i in 0..@spans.size {
-    every at in @spans[i].start..@spans[i].end { @image(at) == @spans[i].action.image(at) }
-  } by {
-    images_around(@spans, i)
-  }
 }

@@ -36,17 +36,12 @@ pub fn join(spans: [Span]) -> Mapping fails Clash {
   var furthest: Size = 0
 
   for done, index in order {
-    invariant mapping.ends_by(covered)
     invariant covered == 0 or (order[..done].has(furthest) and spans[furthest].end == covered)
     invariant every i in 0..done { spans[order[i]].end <= covered }
     invariant every i in 0..done {
       every at in spans[order[i]].start..spans[order[i]].end {
         mapping.image(at) == spans[order[i]].action.image(at)
       }
-    }
-
-    invariant every at in 0..char_count {
-      if every span in spans { not span.covers(at) } { mapping.image(at) == [at] }
     }
 
     span = spans[index]

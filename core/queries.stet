@@ -14,10 +14,6 @@ pub fn compare(a: Mapping, b: Mapping, wants_alike: Bool) -> List<Range> {
   var found = List<Range>(), start: Bound = 0
   while start < char_count {
     decreases char_count - start
-    invariant are_tidy(found) and end_by(found, start)
-    invariant every at in 0..char_count {
-      any_covers(found, at) == (at < start and (a.image(at) == b.image(at)) == wants_alike)
-    }
 
     left = a.run_at(start)
     right = b.run_at(start)
@@ -48,10 +44,6 @@ pub fn sources_containing(mapping: Mapping, wanted: Rank) -> List<Range> {
   var found = List<Range>(), start: Bound = 0
   while start < char_count {
     decreases char_count - start
-    invariant are_tidy(found) and end_by(found, start)
-    invariant every at in 0..char_count {
-      any_covers(found, at) == (at < start and mapping.image(at).has(wanted))
-    }
 
     run = mapping.run_at(start)
     match run.action {

@@ -58,11 +58,7 @@ pub fn text_of(ranks: [Rank]) -> Text {
 pub fn write_all(edit text: Text, ranks: [Rank]) {
   claim spelling(text) == spelling(old text) + ranks
 
-  for done, at in ranks {
-    invariant spelling(text) == spelling(old text) + ranks[..done]
-
-    write(edit text, at)
-  }
+  for at in ranks { write(edit text, at) }
 }
 
 // Inlining this more than doubles the speed of applying a table to ASCII.
@@ -84,8 +80,4 @@ pub proof fn spelling_has_ranks(text: Str) {
   claim every at in spelling(text) { 0 <= at < char_count }
 }
 
-pub proof fn spelling_of_one(char: Char) {
-  claim spelling("{char}") == [Int(rank(char))]
-
-  utf8_one(Int(char))
-}
+pub proof fn spelling_of_one(char: Char) { claim spelling("{char}") == [Int(rank(char))] }

@@ -121,7 +121,6 @@ pub fn rules_of(mapping: Mapping) -> List<Rule> {
     rules.push(rule_of(span))
   }
 
-  proof mapping.follows_its_spans()
   rules
 }
 

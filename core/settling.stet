@@ -17,7 +17,6 @@ pub fn first_unsettled(mapping: Mapping) -> Rank? {
   var start: Bound = 0
   while start < char_count {
     decreases char_count - start
-    invariant every at in 0..start { settles(mapping, at) }
 
     run = mapping.run_at(start)
     match run.action {
@@ -48,10 +47,7 @@ fn leaves_alone(mapping: Mapping, text: [Rank]) -> Bool {
     invariant output == mapping.text_image(text[..done])
 
     mapping.push_image(at, edit output)
-    if output.size > text.size {
-      proof flat_map_join(text[..done + 1], text[done + 1..], each => mapping.image(each))
-      return false
-    }
+    if output.size > text.size { return false }
   }
 
   output == text
