@@ -21,9 +21,14 @@
 5. The differences between two tables are exactly the characters that they treat differently, and
    tables are equal only if no text tells them apart.
 6. When I ask which characters lead to a result, none is missed and none is wrong.
-7. A table is as compact as it can be, and a wide range costs no more than a narrow one.
+7. A table has the fewest ranges that cover just the characters it changes, and a wide range costs
+   no more than a narrow one.
 
 ## Other rules
 - The order of the rules in a pass doesn't change what it does.
+- A pass with several problems reports one. The first rule that's backward or shifts too far comes
+  before any conflict.
+- A table lists its rules in its own form, which may not be how they were declared. One character
+  that becomes one character is listed as a shift, and a replacement by nothing as a deletion.
 - A rule that maps characters to themselves still counts: it conflicts with a rule that changes
   one of them.

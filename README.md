@@ -46,7 +46,9 @@ demo/main.stet is a longer example.
 
 A character is one Unicode scalar value, so a rule can't match a sequence such as a letter and its
 combining accent. Ranges include both ends, and step over the surrogates U+D800 to U+DFFF. Sets of
-characters come back as the fewest `Range { first, last }` values, in order.
+characters come back as the fewest `Range { first, last }` values, in order, and `range.has(char)`
+tests one. A Rule has the fields `range` and `change`, which is `:shift(to)`, `:replace(text)` or
+`:delete`.
 
 Only `Table.new` can fail. Its `Problem` names rules by their positions, from 0:
 - `:conflict(Conflict { earlier, later, char })`: two rules give `char` different results. Ranges may
@@ -73,7 +75,7 @@ These hold for every table and every text. proved.stet states most of them about
   above, in ranges that are in order and don't touch. Tables are equal exactly when they have no
   differences, and then they give the same text.
 - A table's `rules()` are accepted as a pass, and make an equal table.
-- No call panics, as long as memory lasts. This trusts the standard library's own code.
+- Every call ends, and none panics, as long as memory lasts. This trusts the standard library's own code.
 
 ## What's only tested
 - That `rules()` is as short as it can be, is in order, covers only characters that change, and is

@@ -32,6 +32,7 @@ fn Table.of(take mapping: Mapping) -> Table { Table { shortcuts: Shortcuts.of(ma
 // Makes the table of one pass. Its rules apply all at once, so their order doesn't matter, and one
 // rule's output is never another's input. A character that no rule covers is left as it is.
 pub fn Table.new(pass: [Rule]) -> Table fails Problem {
+  claim terminates
   claim if succeeds { follows(result.mapping, pass) }
   claim if succeeds {
     every rule in pass { not rule.is_backward() and not rule.shifts_too_far() }
@@ -46,6 +47,7 @@ pub fn Table.new(pass: [Rule]) -> Table fails Problem {
 pub fn Table.identity() -> Table { Table.of(Mapping.identity()) }
 
 pub fn Table.apply(self, text: Str) -> Text {
+  claim terminates
   claim spelling(result) == @output(spelling(text))
 
   applying.apply(@mapping, @shortcuts, text)
@@ -54,6 +56,7 @@ pub fn Table.apply(self, text: Str) -> Text {
 // Returns a pass that makes this table: the fewest rules that cover just the characters that
 // change, in the order of their ranges.
 pub fn Table.rules(self) -> List<Rule> {
+  claim terminates
   claim follows(@mapping, result)
   claim every rule in result { not rule.is_backward() and not rule.shifts_too_far() }
 
@@ -62,6 +65,7 @@ pub fn Table.rules(self) -> List<Rule> {
 
 // Returns one table that does what this one does and then what `next` does.
 pub fn Table.then(self, next: Table) -> Table {
+  claim terminates
   claim every text: Text {
     result.output(spelling(text)) == next.output(@output(spelling(text)))
   } by {
@@ -73,6 +77,7 @@ pub fn Table.then(self, next: Table) -> Table {
 
 // Returns one table that does what the tables do when they run in order.
 pub fn Table.compose(tables: [Table]) -> Table {
+  claim terminates
   claim every text: Text {
     result.output(spelling(text)) == output_in_order(tables, spelling(text))
   }
@@ -92,6 +97,7 @@ pub fn Table.compose(tables: [Table]) -> Table {
 // Returns the characters that each become exactly `text`, as the fewest ranges, in order. That
 // includes a character that's left as it is, and for "" it's the ones that are deleted.
 pub fn Table.sources_of(self, text: Str) -> List<Range> {
+  claim terminates
   claim are_tidy(result)
   claim every at in 0..char_count { any_covers(result, at) == (@image(at) == spelling(text)) }
 
@@ -101,6 +107,7 @@ pub fn Table.sources_of(self, text: Str) -> List<Range> {
 // Returns the characters that put `char` in the output, alone or as part of an expansion, as the
 // fewest ranges, in order. If there are none, no output ever contains it.
 pub fn Table.sources_containing(self, char: Char) -> List<Range> {
+  claim terminates
   claim are_tidy(result)
   claim every at in 0..char_count { any_covers(result, at) == @image(at).has(rank(char)) }
 
@@ -109,6 +116,7 @@ pub fn Table.sources_containing(self, char: Char) -> List<Range> {
 
 // Returns the characters that two tables give different results, as the fewest ranges, in order.
 pub fn Table.differences(self, other: Table) -> List<Range> {
+  claim terminates
   claim are_tidy(result)
   claim every at in 0..char_count { any_covers(result, at) == (@image(at) != other.image(at)) }
 
@@ -127,6 +135,7 @@ Table is Equal {
 // Says whether applying the table twice always gives the same text as applying it once. If it
 // doesn't, this returns the first character that shows it.
 pub fn Table.stability(self) -> Stability {
+  claim terminates
   claim match result {
     :stable => every at in 0..char_count { settles(@mapping, at) }
     :unstable(char) => not settles(@mapping, rank(char))
