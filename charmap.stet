@@ -35,10 +35,10 @@ pub fn Table.new(pass: [Rule]) -> Table fails Problem {
   claim terminates
   claim if succeeds { follows(result.mapping, pass) }
   claim if succeeds {
-    every rule in pass { not rule.is_backward() and not rule.shifts_too_far() }
+    every rule in pass { rule.is_valid() }
   }
 
-  claim if fails Problem(problem) { problem.is_in(pass) }
+  claim if fails Problem(problem) { problem.is_in(pass) and problem.comes_first(pass) }
 
   Table.of(mapping_of(pass))
 }
@@ -58,7 +58,7 @@ pub fn Table.apply(self, text: Str) -> Text {
 pub fn Table.rules(self) -> List<Rule> {
   claim terminates
   claim follows(@mapping, result)
-  claim every rule in result { not rule.is_backward() and not rule.shifts_too_far() }
+  claim every rule in result { rule.is_valid() }
 
   rules_of(@mapping)
 }

@@ -71,6 +71,19 @@ pub spec fn Problem.is_in(self, rules: [Rule]) -> Bool {
   }
 }
 
+// Says whether the problem is the one to report: the first rule that's wrong by itself, or a
+// conflict if there is no such rule.
+pub spec fn Problem.comes_first(self, rules: [Rule]) -> Bool {
+  every i, rule in rules {
+    rule.is_valid() or match self {
+      :backward_range(index) | :shift_too_far(index) => index <= i
+      :conflict(_) => false
+    }
+  }
+}
+
+pub spec fn Rule.is_valid(self) -> Bool { not @is_backward() and not @shifts_too_far() }
+
 pub spec fn Rule.is_backward(self) -> Bool { @range.last < @range.first }
 
 pub spec fn Rule.shifts_too_far(self) -> Bool {
@@ -93,10 +106,10 @@ pub spec fn follows(mapping: Mapping, rules: [Rule]) -> Bool {
 pub fn mapping_of(rules: [Rule]) -> Mapping fails Problem {
   claim if succeeds { follows(result, rules) }
   claim if succeeds {
-    every rule in rules { not rule.is_backward() and not rule.shifts_too_far() }
+    every rule in rules { rule.is_valid() }
   }
 
-  claim if fails Problem(problem) { problem.is_in(rules) }
+  claim if fails Problem(problem) { problem.is_in(rules) and problem.comes_first(rules) }
 
   var spans = List<Span>()
   for index, rule in rules {
@@ -112,7 +125,7 @@ pub fn mapping_of(rules: [Rule]) -> Mapping fails Problem {
 
 pub fn rules_of(mapping: Mapping) -> List<Rule> {
   claim follows(mapping, result)
-  claim every rule in result { not rule.is_backward() and not rule.shifts_too_far() }
+  claim every rule in result { rule.is_valid() }
 
   var rules = List<Rule>()
   for index, span in mapping.spans {

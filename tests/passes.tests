@@ -41,6 +41,19 @@ test "a rule that changes nothing still conflicts" {
   })
 }
 
+test "the first rule that's wrong by itself is reported, ahead of any conflict" {
+  backward = Rule.delete('b', 'a')
+  too_far = Rule.shift('a', 'c', '\u{10fffe}')
+  conflicting = [Rule.delete('0', '9'), Rule.replace('5', '5', "five")]
+
+  expect Table.new([too_far, backward]) fails :shift_too_far(0)
+  expect Table.new([backward, too_far]) fails :backward_range(0)
+  expect Table.new([backward, backward]) fails :backward_range(0)
+  expect Table.new([too_far, too_far]) fails :shift_too_far(0)
+  expect Table.new(conflicting + [too_far, backward]) fails :shift_too_far(2)
+  expect Table.new(conflicting + [backward, too_far]) fails :backward_range(2)
+}
+
 test "a pass is refused just when the model finds a conflict" (zone: Zone, sketches: List<Sketch>) {
   pass = sketches.map(sketch => zone.rule(sketch))
   _ = Table.new(pass) catch problem {
