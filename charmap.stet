@@ -11,7 +11,7 @@ import ./core/mappings { Mapping }
 import ./core/queries
 import ./core/ranges { any_covers, are_tidy }
 import ./core/ranks { char_at, char_count, rank, ranks_of, spelling }
-import ./core/rules { follows, mapping_of, rules_of }
+import ./core/rules { are_in_order, follows, mapping_of, rules_of }
 import ./core/settling { first_unsettled, settles }
 
 pub type Range = ranges.Range
@@ -58,7 +58,8 @@ pub fn Table.apply(self, text: Str) -> Text {
 pub fn Table.rules(self) -> List<Rule> {
   claim terminates
   claim follows(@mapping, result)
-  claim every rule in result { rule.is_valid() }
+  claim every rule in result { rule.is_valid() and rule.changes_all() }
+  claim are_in_order(result)
 
   rules_of(@mapping)
 }

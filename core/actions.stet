@@ -21,6 +21,11 @@ pub spec fn Action.fits(self, start: Int, end: Int) -> Bool {
   if self is :shift(offset) { 0 <= start + offset and end + offset <= char_count } else { true }
 }
 
+// Says whether no character in start..end is left as it is.
+pub spec fn Action.changes_all(self, start: Int, end: Int) -> Bool {
+  every at in start..end { @image(at) != [at] }
+}
+
 pub fn Action.agrees_at(self, other: Action, at: Rank) -> Bool {
   claim result == (@image(at) == other.image(at))
 

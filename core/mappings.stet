@@ -7,6 +7,7 @@ pub data Span { start: Bound, end: Bound, action: Action }
 
 pub type Mapping { pub readonly spans: List<Span> }
   claim is_sound(@spans)
+  claim is_compact(@spans)
 
 // Characters that are treated alike, from the one that was looked up until `end`.
 pub data Run { end: Bound, action: read Action }
@@ -18,6 +19,25 @@ pub spec fn Span.is_sound(self) -> Bool { @start < @end and @action.fits(@start,
 pub spec fn is_sound(spans: [Span]) -> Bool {
   (every span in spans { span.is_sound() }) and every i in 0..spans.size {
     every j in i + 1..spans.size { spans[i].end <= spans[j].start }
+  }
+}
+
+// Says whether every character of the span changes, and the span is written in the standard way.
+pub spec fn Span.is_compact(self) -> Bool {
+  @action.changes_all(@start, @end) and not (@end - @start == 1 and @action is :replace([_]))
+}
+
+// Says whether one action could do what the span does, and give `image` to the character after it.
+pub spec fn Span.could_take(self, image: [Int]) -> Bool {
+  @action.image(@end) == image or (@end - @start == 1 and @action.image(@start) == image)
+}
+
+// Says whether the spans hold only characters that change, and none could take one from the next.
+pub spec fn is_compact(spans: [Span]) -> Bool {
+  (every span in spans { span.is_compact() }) and every i in 1..spans.size {
+    if spans[i - 1].end == spans[i].start {
+      not spans[i - 1].could_take(spans[i].action.image(spans[i].start))
+    }
   }
 }
 
@@ -86,6 +106,7 @@ pub fn Mapping.add(edit self, start: Bound, end: Bound, action: Action) {
 // on what each character becomes.
 fn Mapping.append(edit self, start: Bound, end: Bound, action: Action) {
   proved require start < end and @ends_by(start) and action.fits(start, end)
+  proved require action.changes_all(start, end)
   claim @ends_by(end)
   claim every at in 0..char_count {
     @image(at) == if start <= at < end { action.image(at) } else { (old self).image(at) }
@@ -114,6 +135,9 @@ fn Span.grow(edit self, limit: Bound, action: Action) {
   claim every at in @start..@end {
     @action.image(at) == if at < old @end { (old @action).image(at) } else { action.image(at) }
   }
+
+  claim @end == limit or not @could_take(action.image(@end))
+  claim if (old self).is_compact() and action.changes_all(old @end, limit) { @is_compact() }
 
   // A lone character's shift turns into a replacement if the next one has the same result.
   if @end - @start == 1 and @action is :shift(offset) {

@@ -90,6 +90,18 @@ pub spec fn Rule.shifts_too_far(self) -> Bool {
   @change is :shift(_) and @image(rank(@range.last))[0] >= char_count
 }
 
+// Says whether the rule leaves no character of its range as it is.
+pub spec fn Rule.changes_all(self) -> Bool {
+  every at in rank(@range.first)..=rank(@range.last) { @image(at) != [at] }
+}
+
+// Says whether each rule's range comes after those of the rules before it.
+pub spec fn are_in_order(rules: [Rule]) -> Bool {
+  every i in 0..rules.size {
+    every j in i + 1..rules.size { rules[i].range.last < rules[j].range.first }
+  }
+}
+
 pub spec fn conflict_at(a: Rule, b: Rule, at: Int) -> Bool {
   a.range.covers(at) and b.range.covers(at) and a.image(at) != b.image(at)
 }
@@ -125,7 +137,8 @@ pub fn mapping_of(rules: [Rule]) -> Mapping fails Problem {
 
 pub fn rules_of(mapping: Mapping) -> List<Rule> {
   claim follows(mapping, result)
-  claim every rule in result { rule.is_valid() }
+  claim every rule in result { rule.is_valid() and rule.changes_all() }
+  claim are_in_order(result)
 
   var rules = List<Rule>()
   for index, span in mapping.spans {
