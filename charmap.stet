@@ -6,6 +6,7 @@ pub module
 must not panic
 
 import ./core/applying { Shortcuts }
+import ./core/compactness { is_exact_cover }
 import ./core/composing
 import ./core/mappings { Mapping }
 import ./core/queries
@@ -60,6 +61,11 @@ pub fn Table.rules(self) -> List<Rule> {
   claim follows(@mapping, result)
   claim every rule in result { rule.is_valid() and rule.changes_all() }
   claim are_in_order(result)
+  claim every pass: List<Rule> {
+    if is_exact_cover(pass, @mapping) { result.size <= pass.size }
+  } by {
+    compactness.no_cover_is_shorter(@mapping, pass)
+  }
 
   rules_of(@mapping)
 }

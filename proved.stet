@@ -61,6 +61,12 @@ pub fn listed_rules_make_the_same_table(table: Table) -> Bool {
   Table.new(table.rules()) == table
 }
 
+pub fn no_pass_is_shorter_than_the_listed_rules(pass: List<Rule>) -> Bool {
+  claim if succeeds and every rule in pass { rule.changes_all() } { result }
+
+  Table.new(pass).rules().size <= pass.size
+}
+
 pub fn composing_changes_no_output(tables: [Table], text: Str) -> Bool {
   claim result
 

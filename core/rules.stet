@@ -138,7 +138,7 @@ pub fn mapping_of(rules: [Rule]) -> Mapping fails Problem {
 pub fn rules_of(mapping: Mapping) -> List<Rule> {
   claim follows(mapping, result)
   claim every rule in result { rule.is_valid() and rule.changes_all() }
-  claim are_in_order(result)
+  claim are_in_order(result) and result.size == mapping.spans.size
 
   var rules = List<Rule>()
   for index, span in mapping.spans {

@@ -1,0 +1,71 @@
+// Proves what follows from a Mapping's spans being compact: no pass says the same in fewer rules.
+
+import ./mappings { Mapping }
+import ./ranks { char_count }
+import ./rules { Rule, follows }
+
+// Says whether the rules make the mapping, and cover only the characters that it changes.
+pub spec fn is_exact_cover(pass: [Rule], mapping: Mapping) -> Bool {
+  follows(mapping, pass) and every rule in pass { rule.changes_all() }
+}
+
+// The first character of each span needs a rule, and no rule will do for two of them.
+pub proof fn no_cover_is_shorter(mapping: Mapping, pass: [Rule]) {
+  require is_exact_cover(pass, mapping)
+  claim mapping.spans.size <= pass.size
+
+  spans = mapping.spans
+  prove every i in 0..spans.size {
+    0 <= rule_for(pass, spans[i].start) < pass.size
+      and pass[rule_for(pass, spans[i].start)].range.covers(spans[i].start)
+  } by {
+    span_gives_image(mapping, i, spans[i].start)
+  }
+
+  prove every i in 0..spans.size {
+    every j in i + 1..spans.size {
+      rule_for(pass, spans[i].start) != rule_for(pass, spans[j].start)
+    }
+  } by {
+    no_rule_outlasts_a_span(mapping, pass, i, rule_for(pass, spans[i].start))
+  }
+
+  pigeonhole_in_range(spans, span => rule_for(pass, span.start), 0, pass.size)
+}
+
+// The position of a rule that covers a character.
+spec fn rule_for(pass: [Rule], at: Int) -> Int {
+  pass.find_where(rule => rule.range.covers(at)) else pass.size
+}
+
+// A rule that covers a span's first character stops where the span does, or earlier.
+proof fn no_rule_outlasts_a_span(mapping: Mapping, pass: [Rule], index: Int, position: Int) {
+  require is_exact_cover(pass, mapping)
+  require 0 <= index < mapping.spans.size and 0 <= position < pass.size
+  require pass[position].range.covers(mapping.spans[index].start)
+  claim not pass[position].range.covers(mapping.spans[index].end)
+
+  span = mapping.spans[index]
+  span_gives_image(mapping, index, span.start)
+  span_gives_image(mapping, index, span.end - 1)
+  span_is_longest(mapping, index)
+}
+
+proof fn span_gives_image(mapping: Mapping, index: Int, at: Int) {
+  require 0 <= index < mapping.spans.size and mapping.spans[index].covers(at)
+  claim mapping.image(at) == mapping.spans[index].action.image(at)
+}
+
+// The character after a span doesn't change, or else it changes in a way that the span can't hold.
+proof fn span_is_longest(mapping: Mapping, index: Int) {
+  require 0 <= index < mapping.spans.size
+
+  spec span = mapping.spans[index]
+  claim mapping.image(span.end) == [Int(span.end)] or not span.could_take(mapping.image(span.end))
+
+  if index + 1 < mapping.spans.size and mapping.spans[index + 1].start == span.end {
+    span_gives_image(mapping, index + 1, span.end)
+  } else {
+    prove every each in mapping.spans { not each.covers(span.end) }
+  }
+}
