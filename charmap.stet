@@ -59,7 +59,10 @@ pub fn Table.apply(self, text: Str) -> Text {
 pub fn Table.rules(self) -> List<Rule> {
   claim terminates
   claim follows(@mapping, result)
-  claim every rule in result { rule.is_valid() and rule.changes_all() }
+  claim every rule in result {
+    rule.is_valid() and rule.changes_all() and rule.is_standard()
+  }
+
   claim are_in_order(result)
   claim every pass: List<Rule> {
     if is_exact_cover(pass, @mapping) { result.size <= pass.size }
@@ -169,4 +172,12 @@ pub proof fn Table.settles_texts(self, text: Str) {
   claim @output(@output(spelling(text))) == @output(spelling(text))
 
   composing.composes_texts(@mapping, @mapping, @mapping, text)
+}
+
+// Tables that do the same are stored in the same way.
+pub proof fn Table.has_one_form(self, other: Table) {
+  require every at in 0..char_count { @image(at) == other.image(at) }
+  claim @mapping.spans == other.mapping.spans
+
+  compactness.same_images_give_same_spans(@mapping, other.mapping)
 }

@@ -67,6 +67,14 @@ pub fn no_pass_is_shorter_than_the_listed_rules(pass: List<Rule>) -> Bool {
   Table.new(pass).rules().size <= pass.size
 }
 
+pub fn equal_tables_list_the_same_rules(a: Table, b: Table) -> Bool {
+  claim result
+
+  if a != b { return true }
+  proof a.has_one_form(b)
+  a.rules() == b.rules()
+}
+
 pub fn composing_changes_no_output(tables: [Table], text: Str) -> Bool {
   claim result
 

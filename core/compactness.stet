@@ -1,4 +1,5 @@
-// Proves what follows from a Mapping's spans being compact: no pass says the same in fewer rules.
+// Proves what follows from a Mapping's spans being compact: no pass says the same in fewer rules,
+// and mappings that do the same have the same spans.
 
 import ./mappings { Mapping }
 import ./ranks { char_count }
@@ -49,6 +50,64 @@ proof fn no_rule_outlasts_a_span(mapping: Mapping, pass: [Rule], index: Int, pos
   span_gives_image(mapping, index, span.start)
   span_gives_image(mapping, index, span.end - 1)
   span_is_longest(mapping, index)
+}
+
+pub proof fn same_images_give_same_spans(a: Mapping, b: Mapping) {
+  require every at in 0..char_count { a.image(at) == b.image(at) }
+  claim a.spans == b.spans
+
+  first_spans_are_same(a, b, a.spans.size)
+  first_spans_are_same(b, a, b.spans.size)
+}
+
+proof fn first_spans_are_same(a: Mapping, b: Mapping, count: Int) {
+  require every at in 0..char_count { a.image(at) == b.image(at) }
+  require 0 <= count <= a.spans.size
+  claim count <= b.spans.size and every i in 0..count { a.spans[i] == b.spans[i] }
+
+  if count > 0 {
+    index = count - 1
+    first_spans_are_same(a, b, index)
+    next_span_starts_no_later(a, b, index)
+    next_span_starts_no_later(b, a, index)
+    span_ends_no_later(a, b, index)
+    span_ends_no_later(b, a, index)
+
+    // What its first and last characters become decides a span's action.
+    span = a.spans[index]
+    span_gives_image(a, index, span.start)
+    span_gives_image(b, index, span.start)
+    span_gives_image(a, index, span.end - 1)
+    span_gives_image(b, index, span.end - 1)
+    prove span.action == b.spans[index].action
+  }
+}
+
+proof fn next_span_starts_no_later(a: Mapping, b: Mapping, index: Int) {
+  require every at in 0..char_count { a.image(at) == b.image(at) }
+  require 0 <= index < a.spans.size and index <= b.spans.size
+  require every i in 0..index { a.spans[i] == b.spans[i] }
+  claim index < b.spans.size and b.spans[index].start <= a.spans[index].start
+
+  span_gives_image(a, index, a.spans[index].start)
+  prove any span in b.spans { span.covers(a.spans[index].start) }
+}
+
+proof fn span_ends_no_later(a: Mapping, b: Mapping, index: Int) {
+  require every at in 0..char_count { a.image(at) == b.image(at) }
+  require 0 <= index < a.spans.size and index < b.spans.size
+  require a.spans[index].start == b.spans[index].start
+  claim b.spans[index].end <= a.spans[index].end
+
+  span = a.spans[index]
+  if span.end < b.spans[index].end {
+    span_is_longest(a, index)
+    span_gives_image(a, index, span.start)
+    span_gives_image(b, index, span.start)
+    span_gives_image(a, index, span.end - 1)
+    span_gives_image(b, index, span.end - 1)
+    span_gives_image(b, index, span.end)
+  }
 }
 
 proof fn span_gives_image(mapping: Mapping, index: Int, at: Int) {

@@ -95,6 +95,13 @@ pub spec fn Rule.changes_all(self) -> Bool {
   every at in rank(@range.first)..=rank(@range.last) { @image(at) != [at] }
 }
 
+// Says whether the rule is written as a table lists it. One character that becomes one character is
+// a shift, and a replacement by nothing is a deletion.
+pub spec fn Rule.is_standard(self) -> Bool {
+  :replace(text) = @change else return true
+  spelling(text).size > 1 or (spelling(text).size == 1 and @range.first < @range.last)
+}
+
 // Says whether each rule's range comes after those of the rules before it.
 pub spec fn are_in_order(rules: [Rule]) -> Bool {
   every i in 0..rules.size {
@@ -137,12 +144,19 @@ pub fn mapping_of(rules: [Rule]) -> Mapping fails Problem {
 
 pub fn rules_of(mapping: Mapping) -> List<Rule> {
   claim follows(mapping, result)
-  claim every rule in result { rule.is_valid() and rule.changes_all() }
+  claim every rule in result {
+    rule.is_valid() and rule.changes_all() and rule.is_standard()
+  }
+
   claim are_in_order(result) and result.size == mapping.spans.size
+  claim every i, span in mapping.spans { result[i] == rule_of(span) }
 
   var rules = List<Rule>()
   for index, span in mapping.spans {
     invariant rules.size == index and every i in 0..index { stands_for(mapping.spans[i], rules[i]) }
+    invariant every i in 0..index {
+      rules[i] == rule_of(mapping.spans[i]) and rules[i].is_standard()
+    }
 
     rules.push(rule_of(span))
   }
@@ -175,6 +189,7 @@ fn span_of(rule: Rule, index: Size) -> Span fails Problem {
 fn rule_of(span: Span) -> Rule {
   proved require span.is_sound()
   claim stands_for(span, result)
+  claim if span.is_compact() { result.is_standard() }
 
   change: Change = match span.action {
     :shift(offset) => :shift(char_at(span.start + offset))
