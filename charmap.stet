@@ -5,6 +5,7 @@ pub module
 
 must not panic
 
+import cost
 import ./core/applying { Shortcuts }
 import ./core/compactness { is_exact_cover }
 import ./core/composing
@@ -110,6 +111,7 @@ pub fn Table.sources_of(self, text: Str) -> List<Range> {
   claim terminates
   claim are_tidy(result)
   claim every at in 0..char_count { any_covers(result, at) == (@image(at) == spelling(text)) }
+  claim cost.steps() <= 6_000 * @bulk() + 20 * text.size
 
   queries.sources_of(@mapping, ranks_of(text))
 }
@@ -120,6 +122,7 @@ pub fn Table.sources_containing(self, char: Char) -> List<Range> {
   claim terminates
   claim are_tidy(result)
   claim every at in 0..char_count { any_covers(result, at) == @image(at).has(rank(char)) }
+  claim cost.steps() <= 250 * @bulk()
 
   queries.sources_containing(@mapping, rank(char))
 }
@@ -129,6 +132,7 @@ pub fn Table.differences(self, other: Table) -> List<Range> {
   claim terminates
   claim are_tidy(result)
   claim every at in 0..char_count { any_covers(result, at) == (@image(at) != other.image(at)) }
+  claim cost.steps() <= 1_250 * (@bulk() + other.bulk())
 
   queries.compare(@mapping, other.mapping, wants_alike: false)
 }
@@ -137,6 +141,7 @@ pub fn Table.differences(self, other: Table) -> List<Range> {
 Table is Equal {
   fn equals(self, other: Table) -> Bool {
     claim result == every at in 0..char_count { @image(at) == other.image(at) }
+    claim cost.steps() <= 1_250 * (@bulk() + other.bulk())
 
     @differences(other).is_empty()
   }
@@ -154,6 +159,10 @@ pub fn Table.stability(self) -> Stability {
 
   if first_unsettled(@mapping) is some(at) { :unstable(char_at(at)) } else { :stable }
 }
+
+// What the limits on a call's work are stated in: one more than the number of rules, times the
+// length of the longest result. The widths of the ranges play no part in it.
+pub spec fn Table.bulk(self) -> Int { (@mapping.spans.size + 1) * @mapping.longest() }
 
 // What the character of a rank becomes.
 pub spec fn Table.image(self, at: Int) -> [Int] { @mapping.image(at) }

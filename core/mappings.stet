@@ -1,5 +1,6 @@
 // Says what every character becomes, as a sorted list of the spans of characters that change.
 
+import cost
 import ./actions { Action, unchanged }
 import ./ranks { Bound, Rank, char_count }
 
@@ -57,11 +58,45 @@ pub spec fn Mapping.ends_by(self, bound: Int) -> Bool {
   every span in @spans { span.end <= bound }
 }
 
+// The action that the character at `at` is given.
+pub spec fn Mapping.action_at(self, at: Int) -> Action { action_in(@spans, at) }
+
+spec fn action_in(spans: [Span], at: Int) -> Action {
+  last = spans.last() else return unchanged
+  if last.covers(at) { last.action } else { action_in(spans[..spans.size - 1], at) }
+}
+
+// The length of the longest result that any character has, and at least 1.
+pub spec fn Mapping.longest(self) -> Int { longest_in(@spans) }
+
+spec fn longest_in(spans: [Span]) -> Int {
+  claim result >= 1 and every span in spans { span.action.length() <= result }
+
+  last = spans.last() else return 1
+  max(last.action.length(), longest_in(spans[..spans.size - 1]))
+}
+
+// At most how many runs there are: one for each span, and one for each gap.
+pub spec fn Mapping.run_limit(self) -> Int { 2 * @spans.size + 1 }
+
+// At most how many runs it takes to get from `at` to the last character.
+pub spec fn Mapping.runs_from(self, at: Int) -> Int {
+  claim 0 <= result <= @run_limit()
+
+  Int(at < char_count) + @spans.count(span => at < span.start) + @spans.count(span => at < span.end)
+}
+
 pub fn Mapping.identity() -> Mapping { Mapping { spans: [] } }
 
 pub fn Mapping.run_at(self, at: Rank) -> Run {
   claim at < result.end and result.action.fits(at, result.end)
   claim every each in at..result.end { @image(each) == result.action.image(each) }
+  claim every each in at..result.end {
+    @action_at(each) == result.action and @runs_from(each) == @runs_from(at)
+  }
+
+  claim @runs_from(result.end) < @runs_from(at) and result.action.length() <= @longest()
+  claim cost.steps() <= 64
 
   index = @spans.partition_point(span => span.end <= at)
   span = @spans.get(index) else return Run { end: char_count, action: unchanged }
@@ -86,6 +121,9 @@ pub fn Mapping.add(edit self, start: Bound, end: Bound, action: Action) {
     @image(at) == if start <= at < end { action.image(at) } else { (old self).image(at) }
   }
 
+  claim @spans.size <= (old @spans).size + 3
+  claim cost.steps() <= 60 + 6 * action.length()
+
   // Characters that the action leaves as they are stay out of the list.
   var at: Bound = start
   while at < end {
@@ -95,9 +133,22 @@ pub fn Mapping.add(edit self, start: Bound, end: Bound, action: Action) {
       @image(each) == if start <= each < at { action.image(each) } else { (old self).image(each) }
     }
 
+    invariant @spans.size <= (old @spans).size + pieces_done(action, start, at, end)
+    invariant cost.steps() <= pieces_done(action, start, at, end) * (20 + 2 * action.length())
+
     next = action.comparison_end(unchanged, at, end)
     if not action.agrees_at(unchanged, at) { @append(at, next, action) }
     at = next
+  }
+}
+
+// At most how many times `add` has gone around when it gets to `at`, which is never more than
+// three.
+spec fn pieces_done(action: Action, start: Int, at: Int, end: Int) -> Int {
+  if at == end {
+    3
+  } else {
+    action.turns_after(unchanged, start) - action.turns_after(unchanged, at)
   }
 }
 
@@ -111,6 +162,9 @@ fn Mapping.append(edit self, start: Bound, end: Bound, action: Action) {
   claim every at in 0..char_count {
     @image(at) == if start <= at < end { action.image(at) } else { (old self).image(at) }
   }
+
+  claim @spans.size <= (old @spans).size + 1
+  claim cost.steps() <= 15 + 2 * action.length()
 
   var rest: Bound = start
   if edit @spans.last() is some(last) and last.end == start {
@@ -138,6 +192,7 @@ fn Span.grow(edit self, limit: Bound, action: Action) {
 
   claim @end == limit or not @could_take(action.image(@end))
   claim if (old self).is_compact() and action.changes_all(old @end, limit) { @is_compact() }
+  claim cost.steps() <= 5 + action.length()
 
   // A lone character's shift turns into a replacement if the next one has the same result.
   if @end - @start == 1 and @action is :shift(offset) {
