@@ -83,6 +83,8 @@ pub fn Table.then(self, next: Table) -> Table {
     composing.composes_texts(result.mapping, @mapping, next.mapping, text)
   }
 
+  claim cost.steps() <= 10_000 + 1_200 * @bulk() * next.bulk()
+
   Table.of(composing.compose(@mapping, next.mapping))
 }
 
@@ -156,6 +158,8 @@ pub fn Table.stability(self) -> Stability {
     :unstable(char) => not settles(@mapping, rank(char))
       and every at in 0..rank(char) { settles(@mapping, at) }
   }
+
+  claim cost.steps() <= 600 * @bulk()
 
   if first_unsettled(@mapping) is some(at) { :unstable(char_at(at)) } else { :stable }
 }

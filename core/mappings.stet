@@ -43,6 +43,8 @@ pub spec fn is_compact(spans: [Span]) -> Bool {
 }
 
 pub spec fn image_in(spans: [Span], at: Int) -> [Int] {
+  claim result.size <= longest_in(spans)
+
   last = spans.last() else return [at]
   if last.covers(at) { last.action.image(at) } else { image_in(spans[..spans.size - 1], at) }
 }
@@ -96,6 +98,11 @@ pub fn Mapping.run_at(self, at: Rank) -> Run {
   }
 
   claim @runs_from(result.end) < @runs_from(at) and result.action.length() <= @longest()
+  claim if @image(at) == [Int(at)] {
+    result.action == unchanged
+      and (result.end == char_count or @image(result.end) != [Int(result.end)])
+  }
+
   claim cost.steps() <= 64
 
   index = @spans.partition_point(span => span.end <= at)
@@ -106,6 +113,7 @@ pub fn Mapping.run_at(self, at: Rank) -> Run {
 
 pub fn Mapping.push_image(self, at: Rank, edit output: List<Rank>) {
   claim output == old output + @image(at)
+  claim cost.steps() <= 70 + @image(at).size
 
   match @run_at(at).action {
     :shift(offset) => output.push(at + offset)
