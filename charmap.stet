@@ -13,7 +13,7 @@ import ./core/mappings { Mapping }
 import ./core/queries
 import ./core/ranges { any_covers, are_tidy }
 import ./core/ranks { char_at, char_count, rank, ranks_of, spelling }
-import ./core/rules { are_in_order, follows, mapping_of, rules_of }
+import ./core/rules { are_in_order, follows, longest_text, mapping_of, rules_of }
 import ./core/settling { first_unsettled, settles }
 
 pub type Range = ranges.Range
@@ -41,16 +41,22 @@ pub fn Table.new(pass: [Rule]) -> Table fails Problem {
   }
 
   claim if fails Problem(problem) { problem.is_in(pass) and problem.comes_first(pass) }
+  claim cost.steps() <= 10_000 + 1_300 * (pass.size + 1) * longest_text(pass)
 
   Table.of(mapping_of(pass))
 }
 
 // The table that changes nothing.
-pub fn Table.identity() -> Table { Table.of(Mapping.identity()) }
+pub fn Table.identity() -> Table {
+  claim cost.steps() <= 10_000
+
+  Table.of(Mapping.identity())
+}
 
 pub fn Table.apply(self, text: Str) -> Text {
   claim terminates
   claim spelling(result) == @output(spelling(text))
+  claim cost.steps() <= 100 * (text.size + 1) * @longest()
 
   applying.apply(@mapping, @shortcuts, text)
 }
@@ -70,6 +76,8 @@ pub fn Table.rules(self) -> List<Rule> {
   } by {
     compactness.no_cover_is_shorter(@mapping, pass)
   }
+
+  claim cost.steps() <= 50 * @bulk()
 
   rules_of(@mapping)
 }
@@ -166,7 +174,10 @@ pub fn Table.stability(self) -> Stability {
 
 // What the limits on a call's work are stated in: one more than the number of rules, times the
 // length of the longest result. The widths of the ranges play no part in it.
-pub spec fn Table.bulk(self) -> Int { (@mapping.spans.size + 1) * @mapping.longest() }
+pub spec fn Table.bulk(self) -> Int { (@mapping.spans.size + 1) * @longest() }
+
+// The length of the longest result that any character has, and at least 1.
+pub spec fn Table.longest(self) -> Int { @mapping.longest() }
 
 // What the character of a rank becomes.
 pub spec fn Table.image(self, at: Int) -> [Int] { @mapping.image(at) }

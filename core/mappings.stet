@@ -71,7 +71,7 @@ spec fn action_in(spans: [Span], at: Int) -> Action {
 // The length of the longest result that any character has, and at least 1.
 pub spec fn Mapping.longest(self) -> Int { longest_in(@spans) }
 
-spec fn longest_in(spans: [Span]) -> Int {
+pub spec fn longest_in(spans: [Span]) -> Int {
   claim result >= 1 and every span in spans { span.action.length() <= result }
 
   last = spans.last() else return 1
