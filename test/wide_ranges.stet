@@ -1,0 +1,65 @@
+// Checks by the clock that no call visits each character of a range or a gap. Comparing wide ranges
+// with narrow ones wouldn't show that, since narrow ranges leave wide gaps. So the measure is how
+// long this machine takes to translate every character once.
+
+import charmap { Range, Rule, Table }
+
+// The calls are about a thousand times as fast as that, so a busy machine has room to spare.
+const required_speedup = 50
+
+const last_char = '\u{10ffff}'
+
+// The best of several tries leaves out the time that other programs took.
+fn best_time<E>(label: Str, is_right: fn() -> Bool fails E) -> Duration fails E {
+  var best: Duration = 1h
+  for _ in 0..20 {
+    start = Clock.monotonic()
+    if not is_right() { panic("{label} gave a wrong answer") }
+    best = min(best, Clock.monotonic() - start)
+  }
+
+  Console.print("{best.micros().text().pad_start(6)} us  {label}")
+  best
+}
+
+fn expect_within<E>(limit: Duration, label: Str, is_right: fn() -> Bool fails E) fails E {
+  if best_time(label, is_right) > limit { panic("{label} took over {limit}") }
+}
+
+fn time_to_visit_every_character() -> Duration {
+  var text = ""
+  for code in 0..=0x10_ffff {
+    if Char.of(u32(code)) is some(char) { text.push_char(char) }
+  }
+
+  best_time("visiting every character", () => Table.identity().apply(text) == text)
+}
+
+fn main() {
+  limit = time_to_visit_every_character() / required_speedup
+
+  // A gap and each kind of rule take up about a quarter of the characters each.
+  shifted = Range { first: '\u{50000}', last: '\u{7ffff}' }
+  replaced = Range { first: '\u{80000}', last: '\u{bffff}' }
+  deleted = Range { first: '\u{c0000}', last: last_char }
+  pass: List<Rule> = [
+    Rule.shift(shifted.first, shifted.last, '\0'),
+    Rule.replace(replaced.first, replaced.last, "ab"),
+    Rule.delete(deleted.first, deleted.last),
+  ]
+
+  table = Table.new(pass)
+  nothing = Table.new([Rule.delete('\0', last_char)])
+
+  expect_within(limit, "new and rules", () => Table.new(pass).rules() == pass)
+  expect_within(limit, "new with overlaps", () => Table.new(pass + pass) == table)
+  expect_within(limit, "apply", () => table.apply("x\u{50061}\u{bffff}{last_char}") == "xaab")
+  expect_within(limit, "then", () => table.then(table) == table)
+  expect_within(limit, "compose", () => Table.compose([table, table, nothing]) == nothing)
+  expect_within(limit, "stability", () => table.stability() == :stable)
+  expect_within(limit, "sources_of", () => table.sources_of("ab") == [replaced])
+  expect_within(limit, "sources_containing", () => table.sources_containing('\u{50000}') == [])
+  expect_within(limit, "differences", () => {
+    table.differences(Table.identity()) == [Range { first: shifted.first, last: last_char }]
+  })
+}
