@@ -55,6 +55,27 @@ pub fn shifts_are_obeyed(pass: [Rule], first: Char, last: Char, to: Char, char: 
   rank(shifted) - rank(to) == rank(char) - rank(first)
 }
 
+// Whenever a pass is accepted, each of its rules does there what it would do alone.
+pub fn no_rule_is_overruled(pass: [Rule], rule: Rule, char: Char) -> Bool {
+  require pass.has(rule) and rule.range.has(char)
+  claim succeeds and result
+
+  table = Table.new(pass) catch _ { return true }
+  together = result_for(table, char)
+  alone = result_for(Table.new([rule]), char)
+  proof spelling_tells_texts_apart(together, alone)
+  together == alone
+}
+
+// If a pass is accepted, so is any other with the same rules, and it makes an equal table.
+pub fn the_order_of_rules_changes_nothing(pass: [Rule], reordered: [Rule]) -> Bool {
+  require pass.all(rule => reordered.has(rule)) and reordered.all(rule => pass.has(rule))
+  claim succeeds and result
+
+  table = Table.new(pass) catch _ { return true }
+  Table.new(reordered) == table
+}
+
 pub fn listed_rules_make_the_same_table(table: Table) -> Bool {
   claim succeeds and result
 
