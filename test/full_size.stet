@@ -1,6 +1,6 @@
 // Runs the package on long texts and on a table with a rule for every character, and times it.
 
-import charmap { Rule, Table }
+import charmap { Range, Rule, Table }
 
 fn timed<T, E>(label: Str, work: fn() -> T fails E) -> T fails E {
   start = Clock.monotonic()
@@ -48,14 +48,19 @@ fn time_largest_tables() {
   for at, char in chars.reversed() { pass.push(Rule.shift(char, char, chars[at])) }
 
   mirror = timed("declare {pass.size.with_commas()} rules", () => Table.new(pass))
+  all = Range { first: '\0', last: '\u{10ffff}' }
+
+  // The 97 characters before "a" mirror the 97 that come after this one.
+  source = Range { first: '\u{10ff9e}', last: '\u{10ff9e}' }
   answers = [
-    timed("list them", () => mirror.rules()).size == pass.size,
+    timed("list them", () => mirror.rules()) == pass.reversed(),
     timed("apply them to every character", () => mirror.apply(text)).char_list()
       == chars.reversed(),
     timed("compose them with themselves", () => mirror.then(mirror)) == Table.identity(),
-    timed("find differences", () => mirror.differences(Table.identity())).size == 1,
+    timed("find differences", () => mirror.differences(Table.identity())) == [all],
     timed("check stability", () => mirror.stability()) == :unstable('\0'),
-    timed("find sources", () => mirror.sources_of("a")).size == 1,
+    timed("find sources", () => mirror.sources_of("a")) == [source],
+    timed("find containing sources", () => mirror.sources_containing('a')) == [source],
   ]
 
   if answers.has(false) { panic("wrong answers: {answers}") }
