@@ -18,7 +18,6 @@ pub fn other_characters_are_left_alone(pass: [Rule], char: Char) -> Bool {
   claim if succeeds { result }
 
   output = result_for(Table.new(pass), char)
-  proof spelling_of_one(char)
   proof spelling_tells_texts_apart(output, "{char}")
   pass.any(rule => rule.range.has(char)) or output == "{char}"
 }

@@ -79,7 +79,6 @@ proof fn first_spans_are_same(a: Mapping, b: Mapping, count: Int) {
     span_gives_image(b, index, span.start)
     span_gives_image(a, index, span.end - 1)
     span_gives_image(b, index, span.end - 1)
-    prove span.action == b.spans[index].action
   }
 }
 
@@ -102,11 +101,8 @@ proof fn span_ends_no_later(a: Mapping, b: Mapping, index: Int) {
   span = a.spans[index]
   if span.end < b.spans[index].end {
     span_is_longest(a, index)
-    span_gives_image(a, index, span.start)
     span_gives_image(b, index, span.start)
     span_gives_image(a, index, span.end - 1)
-    span_gives_image(b, index, span.end - 1)
-    span_gives_image(b, index, span.end)
   }
 }
 
@@ -124,7 +120,5 @@ proof fn span_is_longest(mapping: Mapping, index: Int) {
 
   if index + 1 < mapping.spans.size and mapping.spans[index + 1].start == span.end {
     span_gives_image(mapping, index + 1, span.end)
-  } else {
-    prove every each in mapping.spans { not each.covers(span.end) }
   }
 }

@@ -173,9 +173,6 @@ pub fn rules_of(mapping: Mapping) -> List<Rule> {
   var rules = List<Rule>()
   for index, span in mapping.spans {
     invariant rules.size == index and every i in 0..index { stands_for(mapping.spans[i], rules[i]) }
-    invariant every i in 0..index {
-      rules[i] == rule_of(mapping.spans[i]) and rules[i].is_standard()
-    }
 
     rules.push(rule_of(span))
   }
