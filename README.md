@@ -66,22 +66,51 @@ table with a separate rule for all 1,112,064 characters, each call takes under h
 These hold for every table and every text. proved.stet states most of them about the text that
 `apply` returns.
 - A pass does to each character what its rules say, and leaves the others alone. A text's output is
-  its characters' results, joined.
+  its characters' results, joined. The order of the rules changes neither the table nor whether the
+  pass is accepted.
 - A pass is refused exactly when it has one of the three problems, and the one reported is real.
+  It's the first rule that's backward or shifts too far, and a conflict only if there's no such
+  rule.
 - A composed table gives exactly the same text as its passes run in order.
 - A stable table never changes its own output. An unstable table's character is the first whose
   output changes when the table is applied again.
 - `differences`, `sources_of` and `sources_containing` return exactly the characters described
   above, in ranges that are in order and don't touch. Tables are equal exactly when they have no
   differences, and then they give the same text.
-- A table's `rules()` are accepted as a pass, and make an equal table.
-- Every call ends, and none panics, as long as memory lasts. This trusts the standard library's own code.
+- A table's `rules()` are accepted as a pass, and make an equal table. They are in order, don't
+  overlap, and cover only characters that change. No pass that does so is shorter, and equal tables
+  list the same rules. A replacement by nothing is listed as a deletion, and one character that
+  becomes one character as a shift.
+- Every call on a Table ends, and none panics, as long as memory lasts.
+- The work of each call below has a limit in which the widths of the ranges play no part. A table's
+  *bulk* is one more than the size of its `rules()`, times the length of its longest result (at
+  least 1). Texts are measured in bytes, and results in characters.
+
+| Call | At most this many steps |
+|-|-|
+| `Table.new(rules)` | 10,000 + 1,300 × (rules + 1) × the size of the longest replacement (at least 1) |
+| `Table.identity()` | 10,000 |
+| `a.then(b)` | 10,000 + 1,200 × the bulk of a × the bulk of b |
+| `table.apply(text)` | 100 × (the text's size + 1) × the length of the longest result (at least 1) |
+| `table.rules()` | 50 × bulk |
+| `table.sources_of(text)` | 6,000 × bulk + 20 × the text's size |
+| `table.sources_containing(char)` | 250 × bulk |
+| `a.differences(b)`, `a == b` | 1,250 × (the bulk of a + the bulk of b) |
+| `table.stability()` | 600 × bulk |
+
+### Where the proofs stop
+- They trust the standard library's own code.
+- A step is Stet's unit of work: roughly one turn of a loop, or 16 bytes copied or compared. It
+  isn't a measure of time or memory. The limits are generous, and far above the real work for a
+  table with many rules or one long replacement.
+- Nothing says which conflict is reported when a pass has several.
 
 ## What's only tested
-- That `rules()` is as short as it can be, is in order, covers only characters that change, and is
-  the same for equal tables. Generated passes are checked against a search of all the ways to cut
-  their ranges.
+- That `Table.compose` costs the same at any width. It calls `then` once for each table, but has no
+  proved limit of its own. test/wide_ranges.stet times it and the other calls on wide ranges, and
+  fails if one takes over a fiftieth of the time needed to visit every character.
 - How ranges, rules and problems are printed.
 
 The tests also compare the calls with a model that works a character at a time, and run the package
-at full size.
+at full size. That run checks its answers and prints its times, so the speeds under "Size and speed"
+are measurements, which no test enforces. None of the promises above rests on a check at run time.
