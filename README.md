@@ -82,33 +82,22 @@ These hold for every table and every text. proved.stet states most of them about
   list the same rules. A replacement by nothing is listed as a deletion, and one character that
   becomes one character as a shift.
 - Every call on a Table ends, and none panics, as long as memory lasts.
-- The work of each call below has a limit in which the widths of the ranges play no part. A table's
-  *bulk* is one more than the size of its `rules()`, times the length of its longest result (at
-  least 1). Texts are measured in bytes, and results in characters.
-
-| Call | At most this many steps |
-|-|-|
-| `Table.new(rules)` | 10,000 + 1,300 × (rules + 1) × the size of the longest replacement (at least 1) |
-| `Table.identity()` | 10,000 |
-| `a.then(b)` | 10,000 + 1,200 × the bulk of a × the bulk of b |
-| `table.apply(text)` | 100 × (the text's size + 1) × the length of the longest result (at least 1) |
-| `table.rules()` | 50 × bulk |
-| `table.sources_of(text)` | 6,000 × bulk + 20 × the text's size |
-| `table.sources_containing(char)` | 250 × bulk |
-| `a.differences(b)`, `a == b` | 1,250 × (the bulk of a + the bulk of b) |
-| `table.stability()` | 600 × bulk |
+- The loops that walk through the characters, to compose, compare, find sources and check stability,
+  go a range at a time. The number of their turns is limited by the number of rules, however wide
+  the ranges are. With n rules, `stability` and `sources_containing` take at most 2n + 1 turns. With
+  n and m rules, `differences` and `==` take at most 6(n + m) + 8, and `then` (2n + 1)(2m + 1).
+  `sources_of` uses the same loop as `differences`. Adding a range to a table takes at most three
+  turns.
 
 ### Where the proofs stop
 - They trust the standard library's own code.
-- A step is Stet's unit of work: roughly one turn of a loop, or 16 bytes copied or compared. It
-  isn't a measure of time or memory. The limits are generous, and far above the real work for a
-  table with many rules or one long replacement.
+- The limits on turns are the `decreases` lines of those loops. They don't cover the work inside a
+  turn, or a loop that's added later.
 - Nothing says which conflict is reported when a pass has several.
 
 ## What's only tested
-- That `Table.compose` costs the same at any width. It calls `then` once for each table, but has no
-  proved limit of its own. test/wide_ranges.stet times it and the other calls on wide ranges, and
-  fails if one takes over a fiftieth of the time needed to visit every character.
+- That a whole call costs no more for wide ranges. test/wide_ranges.stet times each kind of call on
+  them, and fails if one takes over a fiftieth of the time needed to visit every character.
 - How ranges, rules and problems are printed.
 
 The tests also compare the calls with a model that works a character at a time, and run the package

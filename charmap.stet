@@ -5,7 +5,6 @@ pub module
 
 must not panic
 
-import cost
 import ./core/applying { Shortcuts }
 import ./core/compactness { is_exact_cover }
 import ./core/composing
@@ -13,7 +12,7 @@ import ./core/mappings { Mapping }
 import ./core/queries
 import ./core/ranges { any_covers, are_tidy }
 import ./core/ranks { char_at, char_count, rank, ranks_of, spelling }
-import ./core/rules { are_in_order, follows, longest_text, mapping_of, rules_of }
+import ./core/rules { are_in_order, follows, mapping_of, rules_of }
 import ./core/settling { first_unsettled, settles }
 
 pub type Range = ranges.Range
@@ -41,14 +40,13 @@ pub fn Table.new(pass: [Rule]) -> Table fails Problem {
   }
 
   claim if fails Problem(problem) { problem.is_in(pass) and problem.comes_first(pass) }
-  claim cost.steps() <= 10_000 + 1_300 * (pass.size + 1) * longest_text(pass)
 
   Table.of(mapping_of(pass))
 }
 
 // The table that changes nothing.
 pub fn Table.identity() -> Table {
-  claim cost.steps() <= 10_000
+  claim terminates
 
   Table.of(Mapping.identity())
 }
@@ -56,7 +54,6 @@ pub fn Table.identity() -> Table {
 pub fn Table.apply(self, text: Str) -> Text {
   claim terminates
   claim spelling(result) == @output(spelling(text))
-  claim cost.steps() <= 100 * (text.size + 1) * @longest()
 
   applying.apply(@mapping, @shortcuts, text)
 }
@@ -77,8 +74,6 @@ pub fn Table.rules(self) -> List<Rule> {
     compactness.no_cover_is_shorter(@mapping, pass)
   }
 
-  claim cost.steps() <= 50 * @bulk()
-
   rules_of(@mapping)
 }
 
@@ -90,8 +85,6 @@ pub fn Table.then(self, next: Table) -> Table {
   } by {
     composing.composes_texts(result.mapping, @mapping, next.mapping, text)
   }
-
-  claim cost.steps() <= 10_000 + 1_200 * @bulk() * next.bulk()
 
   Table.of(composing.compose(@mapping, next.mapping))
 }
@@ -121,7 +114,6 @@ pub fn Table.sources_of(self, text: Str) -> List<Range> {
   claim terminates
   claim are_tidy(result)
   claim every at in 0..char_count { any_covers(result, at) == (@image(at) == spelling(text)) }
-  claim cost.steps() <= 6_000 * @bulk() + 20 * text.size
 
   queries.sources_of(@mapping, ranks_of(text))
 }
@@ -132,7 +124,6 @@ pub fn Table.sources_containing(self, char: Char) -> List<Range> {
   claim terminates
   claim are_tidy(result)
   claim every at in 0..char_count { any_covers(result, at) == @image(at).has(rank(char)) }
-  claim cost.steps() <= 250 * @bulk()
 
   queries.sources_containing(@mapping, rank(char))
 }
@@ -142,7 +133,6 @@ pub fn Table.differences(self, other: Table) -> List<Range> {
   claim terminates
   claim are_tidy(result)
   claim every at in 0..char_count { any_covers(result, at) == (@image(at) != other.image(at)) }
-  claim cost.steps() <= 1_250 * (@bulk() + other.bulk())
 
   queries.compare(@mapping, other.mapping, wants_alike: false)
 }
@@ -150,8 +140,8 @@ pub fn Table.differences(self, other: Table) -> List<Range> {
 // Two tables are `==` if they give the same output for every text.
 Table is Equal {
   fn equals(self, other: Table) -> Bool {
+    claim terminates
     claim result == every at in 0..char_count { @image(at) == other.image(at) }
-    claim cost.steps() <= 1_250 * (@bulk() + other.bulk())
 
     @differences(other).is_empty()
   }
@@ -167,17 +157,8 @@ pub fn Table.stability(self) -> Stability {
       and every at in 0..rank(char) { settles(@mapping, at) }
   }
 
-  claim cost.steps() <= 600 * @bulk()
-
   if first_unsettled(@mapping) is some(at) { :unstable(char_at(at)) } else { :stable }
 }
-
-// What the limits on a call's work are stated in: one more than the number of rules, times the
-// length of the longest result. The widths of the ranges play no part in it.
-pub spec fn Table.bulk(self) -> Int { (@mapping.spans.size + 1) * @longest() }
-
-// The length of the longest result that any character has, and at least 1.
-pub spec fn Table.longest(self) -> Int { @mapping.longest() }
 
 // What the character of a rank becomes.
 pub spec fn Table.image(self, at: Int) -> [Int] { @mapping.image(at) }

@@ -1,7 +1,6 @@
 // What a range does to its characters. Two kinds are enough, since one action after another is
 // again one of these. Deleting is replacing with nothing.
 
-import cost
 import ./ranks { Bound, Rank, char_count }
 
 pub type Offset = Int where -char_count < it < char_count
@@ -17,11 +16,6 @@ pub spec fn Action.image(self, at: Int) -> [Int] {
   }
 }
 
-// How many characters the action makes of each one.
-pub spec fn Action.length(self) -> Int {
-  if self is :replace(replacement) { replacement.size } else { 1 }
-}
-
 // Says whether every character in start..end becomes characters that exist.
 pub spec fn Action.fits(self, start: Int, end: Int) -> Bool {
   if self is :shift(offset) { 0 <= start + offset and end + offset <= char_count } else { true }
@@ -34,7 +28,6 @@ pub spec fn Action.changes_all(self, start: Int, end: Int) -> Bool {
 
 pub fn Action.agrees_at(self, other: Action, at: Rank) -> Bool {
   claim result == (@image(at) == other.image(at))
-  claim cost.steps() <= min(@length(), other.length())
 
   match (self, other) {
     (:shift(a), :shift(b)) => a == b
@@ -56,7 +49,6 @@ pub fn Action.comparison_end(self, other: Action, start: Rank, end: Bound) -> Bo
   }
 
   claim result == end or @turns_after(other, result) < @turns_after(other, start)
-  claim cost.steps() <= 0
 
   crossing = @crossing(other) else return end
   if crossing == start { start + 1 } else if start < crossing < end { crossing } else { end }

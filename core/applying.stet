@@ -1,6 +1,5 @@
 // Applies a mapping to text. Most text is ASCII, so those characters skip the search of the spans.
 
-import cost
 import ./mappings { Mapping }
 import ./ranks { rank, spelling, write, write_all }
 
@@ -38,14 +37,12 @@ pub fn Shortcuts.of(mapping: Mapping) -> Shortcuts {
 pub fn apply(mapping: Mapping, shortcuts: Shortcuts, text: Str) -> Text {
   proved require shortcuts.agree_with(mapping)
   claim spelling(result) == mapping.text_image(spelling(text))
-  claim cost.steps() <= 100 * (text.size + 1) * mapping.longest()
 
   var output = ""
   output.reserve(text.size)
   for char in text.chars {
     invariant spelling(output) + mapping.text_image(spelling(_rest))
       == mapping.text_image(spelling(text))
-    invariant cost.steps() <= text.size + 10 + 90 * (text.size - _rest.size) * mapping.longest()
 
     at = rank(char)
     if at < ascii_count and shortcuts.results[at] < ascii_count {

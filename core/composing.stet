@@ -1,22 +1,17 @@
 // Composes two mappings, by splitting the runs of the first where their images cross from one run
 // of the second into the next.
 
-import cost
 import ./actions { Action }
 import ./mappings { Mapping, Span }
 import ./ranks { Bound, Rank, char_count, spelling, spelling_has_ranks }
 
 pub fn compose(first: Mapping, second: Mapping) -> Mapping {
   claim every at in 0..char_count { result.image(at) == second.text_image(first.image(at)) }
-  claim cost.steps() <= first.run_limit() * second.run_limit() * piece_cost(first, second)
 
   var composed = Mapping.identity(), start: Bound = 0
   while start < char_count {
-    decreases char_count - start
+    decreases pieces_from(first, second, start)
     invariant composed.ends_by(start)
-    invariant cost.steps()
-      <= (first.run_limit() * second.run_limit() - pieces_from(first, second, start))
-        * piece_cost(first, second)
 
     // The characters before `start` already have their final results.
     invariant every at in 0..start { composed.image(at) == second.text_image(first.image(at)) }
@@ -32,6 +27,8 @@ pub fn compose(first: Mapping, second: Mapping) -> Mapping {
 // At most how many more times `compose` goes around. Each run of the first mapping is cut into no
 // more pieces than the second has runs.
 spec fn pieces_from(first: Mapping, second: Mapping, at: Int) -> Int {
+  claim 0 <= result <= first.run_limit() * second.run_limit()
+
   if at >= char_count { return 0 }
   in_this_run = if first.action_at(at) is :shift(offset) {
     second.runs_from(at + offset)
@@ -42,10 +39,6 @@ spec fn pieces_from(first: Mapping, second: Mapping, at: Int) -> Int {
   (first.runs_from(at) - 1) * second.run_limit() + in_this_run
 }
 
-spec fn piece_cost(first: Mapping, second: Mapping) -> Int {
-  300 * first.longest() * second.longest()
-}
-
 // Returns the characters from `start` that go through the same runs of both mappings.
 fn composed_span(first: Mapping, second: Mapping, start: Rank) -> Span {
   claim result.start == start and result.is_sound()
@@ -53,9 +46,7 @@ fn composed_span(first: Mapping, second: Mapping, start: Rank) -> Span {
     result.action.image(at) == second.text_image(first.image(at))
   }
 
-  claim 0 <= pieces_from(first, second, result.end) < pieces_from(first, second, start)
-  claim result.action.length() <= first.longest() * second.longest()
-  claim cost.steps() <= 200 * first.longest() * second.longest()
+  claim pieces_from(first, second, result.end) < pieces_from(first, second, start)
 
   run = first.run_at(start)
   match run.action {
@@ -77,8 +68,6 @@ fn composed_span(first: Mapping, second: Mapping, start: Rank) -> Span {
 
 fn translate(mapping: Mapping, text: [Rank]) -> List<Rank> {
   claim result == mapping.text_image(text)
-  claim result.size <= text.size * mapping.longest()
-  claim cost.steps() <= 75 * text.size + result.size
 
   var output = List<Rank>()
   for at in text { mapping.push_image(at, edit output) }

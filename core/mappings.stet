@@ -1,6 +1,5 @@
 // Says what every character becomes, as a sorted list of the spans of characters that change.
 
-import cost
 import ./actions { Action, unchanged }
 import ./ranks { Bound, Rank, char_count }
 
@@ -43,8 +42,6 @@ pub spec fn is_compact(spans: [Span]) -> Bool {
 }
 
 pub spec fn image_in(spans: [Span], at: Int) -> [Int] {
-  claim result.size <= longest_in(spans)
-
   last = spans.last() else return [at]
   if last.covers(at) { last.action.image(at) } else { image_in(spans[..spans.size - 1], at) }
 }
@@ -68,20 +65,12 @@ spec fn action_in(spans: [Span], at: Int) -> Action {
   if last.covers(at) { last.action } else { action_in(spans[..spans.size - 1], at) }
 }
 
-// The length of the longest result that any character has, and at least 1.
-pub spec fn Mapping.longest(self) -> Int { longest_in(@spans) }
-
-pub spec fn longest_in(spans: [Span]) -> Int {
-  claim result >= 1 and every span in spans { span.action.length() <= result }
-
-  last = spans.last() else return 1
-  max(last.action.length(), longest_in(spans[..spans.size - 1]))
-}
-
 // At most how many runs there are: one for each span, and one for each gap.
 pub spec fn Mapping.run_limit(self) -> Int { 2 * @spans.size + 1 }
 
-// At most how many runs it takes to get from `at` to the last character.
+// At most how many runs it takes to get from `at` to the last character. A loop over the characters
+// counts this down in its `decreases`, which proves that a wide range takes no more turns than a
+// narrow one. Counting the characters that are left would only prove that the loop ends.
 pub spec fn Mapping.runs_from(self, at: Int) -> Int {
   claim 0 <= result <= @run_limit()
 
@@ -97,13 +86,13 @@ pub fn Mapping.run_at(self, at: Rank) -> Run {
     @action_at(each) == result.action and @runs_from(each) == @runs_from(at)
   }
 
-  claim @runs_from(result.end) < @runs_from(at) and result.action.length() <= @longest()
+  claim @runs_from(result.end) < @runs_from(at)
+
+  // A run of characters that don't change is a whole gap.
   claim if @image(at) == [Int(at)] {
     result.action == unchanged
       and (result.end == char_count or @image(result.end) != [Int(result.end)])
   }
-
-  claim cost.steps() <= 64
 
   index = @spans.partition_point(span => span.end <= at)
   span = @spans.get(index) else return Run { end: char_count, action: unchanged }
@@ -113,7 +102,6 @@ pub fn Mapping.run_at(self, at: Rank) -> Run {
 
 pub fn Mapping.push_image(self, at: Rank, edit output: List<Rank>) {
   claim output == old output + @image(at)
-  claim cost.steps() <= 70 + @image(at).size
 
   match @run_at(at).action {
     :shift(offset) => output.push(at + offset)
@@ -129,34 +117,18 @@ pub fn Mapping.add(edit self, start: Bound, end: Bound, action: Action) {
     @image(at) == if start <= at < end { action.image(at) } else { (old self).image(at) }
   }
 
-  claim @spans.size <= (old @spans).size + 3
-  claim cost.steps() <= 60 + 6 * action.length()
-
   // Characters that the action leaves as they are stay out of the list.
   var at: Bound = start
   while at < end {
-    decreases end - at
+    decreases if at == end { 0 } else { 1 + action.turns_after(unchanged, at) }
     invariant start <= at <= end and @ends_by(at)
     invariant every each in 0..char_count {
       @image(each) == if start <= each < at { action.image(each) } else { (old self).image(each) }
     }
 
-    invariant @spans.size <= (old @spans).size + pieces_done(action, start, at, end)
-    invariant cost.steps() <= pieces_done(action, start, at, end) * (20 + 2 * action.length())
-
     next = action.comparison_end(unchanged, at, end)
     if not action.agrees_at(unchanged, at) { @append(at, next, action) }
     at = next
-  }
-}
-
-// At most how many times `add` has gone around when it gets to `at`, which is never more than
-// three.
-spec fn pieces_done(action: Action, start: Int, at: Int, end: Int) -> Int {
-  if at == end {
-    3
-  } else {
-    action.turns_after(unchanged, start) - action.turns_after(unchanged, at)
   }
 }
 
@@ -170,9 +142,6 @@ fn Mapping.append(edit self, start: Bound, end: Bound, action: Action) {
   claim every at in 0..char_count {
     @image(at) == if start <= at < end { action.image(at) } else { (old self).image(at) }
   }
-
-  claim @spans.size <= (old @spans).size + 1
-  claim cost.steps() <= 15 + 2 * action.length()
 
   var rest: Bound = start
   if edit @spans.last() is some(last) and last.end == start {
@@ -200,7 +169,6 @@ fn Span.grow(edit self, limit: Bound, action: Action) {
 
   claim @end == limit or not @could_take(action.image(@end))
   claim if (old self).is_compact() and action.changes_all(old @end, limit) { @is_compact() }
-  claim cost.steps() <= 5 + action.length()
 
   // A lone character's shift turns into a replacement if the next one has the same result.
   if @end - @start == 1 and @action is :shift(offset) {

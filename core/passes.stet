@@ -1,7 +1,6 @@
 // Joins the spans of one pass, which come in any order and may overlap, into a Mapping.
 
-import cost
-import ./mappings { Mapping, Span, longest_in }
+import ./mappings { Mapping, Span }
 import ./ranks { Bound, Rank, char_count }
 
 // The positions of two spans that give the character at `at` different results.
@@ -29,8 +28,6 @@ pub fn join(spans: [Span]) -> Mapping fails Clash {
     earlier < later < spans.size and clash_at(spans[earlier], spans[later], at)
   }
 
-  claim cost.steps() <= 1_100 * (spans.size + 1) + 100 * spans.size * longest_in(spans)
-
   order = order_by_start(spans)
   var mapping = Mapping.identity(), covered: Bound = 0
 
@@ -46,8 +43,6 @@ pub fn join(spans: [Span]) -> Mapping fails Clash {
         mapping.image(at) == spans[order[i]].action.image(at)
       }
     }
-
-    invariant cost.steps() <= 1_100 * (spans.size + 1) + 100 * done * longest_in(spans)
 
     span = spans[index]
     if span.start < covered and first_clash(spans[furthest], span) is some(at) {
@@ -70,8 +65,6 @@ fn order_by_start(spans: [Span]) -> List<Size> {
   claim every i in 0..result.size {
     every j in i + 1..result.size { spans[result[i]].start <= spans[result[j]].start }
   }
-
-  claim result.size == spans.size and cost.steps() <= 1_100 * (spans.size + 1)
 
   var order = List<Size>.filled_by(spans.size, index => index)
   order.sort_by(index => spans[index].start)

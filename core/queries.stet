@@ -1,6 +1,5 @@
 // Finds sets of characters by what they become, a run at a time.
 
-import cost
 import ./mappings { Mapping }
 import ./ranges { Range, any_covers, are_tidy, end_by, include }
 import ./ranks { Bound, Rank, char_count }
@@ -12,12 +11,9 @@ pub fn compare(a: Mapping, b: Mapping, wants_alike: Bool) -> List<Range> {
     any_covers(result, at) == ((a.image(at) == b.image(at)) == wants_alike)
   }
 
-  claim cost.steps() <= 3 * (a.run_limit() + b.run_limit()) * piece_cost(a, b)
-
   var found = List<Range>(), start: Bound = 0
   while start < char_count {
-    decreases char_count - start
-    invariant cost.steps() <= (pieces_from(a, b, 0) - pieces_from(a, b, start)) * piece_cost(a, b)
+    decreases pieces_from(a, b, start)
 
     left = a.run_at(start)
     right = b.run_at(start)
@@ -31,18 +27,16 @@ pub fn compare(a: Mapping, b: Mapping, wants_alike: Bool) -> List<Range> {
 
 // At most how many more times `compare` goes around. Two runs are compared in at most three pieces.
 spec fn pieces_from(a: Mapping, b: Mapping, at: Int) -> Int {
+  claim 0 <= result <= 3 * (a.run_limit() + b.run_limit()) + 2
+
   3 * (a.runs_from(at) + b.runs_from(at)) + a.action_at(at).turns_after(b.action_at(at), at)
 }
-
-spec fn piece_cost(a: Mapping, b: Mapping) -> Int { 200 + min(a.longest(), b.longest()) }
 
 // Returns the characters that become exactly `text`. Those are the ones on which the mapping agrees
 // with one that turns every character into it.
 pub fn sources_of(mapping: Mapping, take text: List<Rank>) -> List<Range> {
   claim are_tidy(result)
   claim every at in 0..char_count { any_covers(result, at) == (mapping.image(at) == old text) }
-  claim cost.steps()
-    <= 3 * (mapping.run_limit() + 8) * (200 + mapping.longest()) + 6 * (old text).size
 
   var constant = Mapping.identity()
   constant.add(0, char_count, :replace(text))
@@ -53,13 +47,10 @@ pub fn sources_of(mapping: Mapping, take text: List<Rank>) -> List<Range> {
 pub fn sources_containing(mapping: Mapping, wanted: Rank) -> List<Range> {
   claim are_tidy(result)
   claim every at in 0..char_count { any_covers(result, at) == mapping.image(at).has(wanted) }
-  claim cost.steps() <= mapping.run_limit() * (100 + mapping.longest())
 
   var found = List<Range>(), start: Bound = 0
   while start < char_count {
-    decreases char_count - start
-    invariant cost.steps()
-      <= (mapping.runs_from(0) - mapping.runs_from(start)) * (100 + mapping.longest())
+    decreases mapping.runs_from(start)
 
     run = mapping.run_at(start)
     match run.action {

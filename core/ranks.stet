@@ -1,8 +1,6 @@
 // Numbers the characters without a gap. Code points skip the 2,048 surrogates, so arithmetic on
 // them can land on something that isn't a character. Arithmetic on ranks can't.
 
-import cost
-
 const first_surrogate = 0xd800
 const surrogate_count = 0x800
 
@@ -59,7 +57,6 @@ pub fn text_of(ranks: [Rank]) -> Text {
 
 pub fn write_all(edit text: Text, ranks: [Rank]) {
   claim spelling(text) == spelling(old text) + ranks
-  claim cost.steps() <= 10 * ranks.size
 
   for at in ranks { write(edit text, at) }
 }

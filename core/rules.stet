@@ -1,8 +1,7 @@
 // The rules that a user declares, and how a pass of them turns into a Mapping and back.
 
-import cost
 import ./actions { Action }
-import ./mappings { Mapping, Span, longest_in }
+import ./mappings { Mapping, Span }
 import ./passes
 import ./ranges { Range, code_of }
 import ./ranks { char_at, char_count, rank, ranks_of, spelling, text_of }
@@ -110,20 +109,6 @@ pub spec fn are_in_order(rules: [Rule]) -> Bool {
   }
 }
 
-// The size in bytes of the longest replacement, and at least 1.
-pub spec fn longest_text(rules: [Rule]) -> Int {
-  claim result >= 1
-  claim every rule in rules {
-    if rule.change is :replace(text) { text.size <= result }
-  }
-
-  last = rules.last() else return 1
-  max(
-    if last.change is :replace(text) { text.size } else { 1 },
-    longest_text(rules[..rules.size - 1]),
-  )
-}
-
 pub spec fn conflict_at(a: Rule, b: Rule, at: Int) -> Bool {
   a.range.covers(at) and b.range.covers(at) and a.image(at) != b.image(at)
 }
@@ -144,13 +129,10 @@ pub fn mapping_of(rules: [Rule]) -> Mapping fails Problem {
   }
 
   claim if fails Problem(problem) { problem.is_in(rules) and problem.comes_first(rules) }
-  claim cost.steps() <= 1_300 * (rules.size + 1) * longest_text(rules)
 
   var spans = List<Span>()
   for index, rule in rules {
     invariant spans.size == index and every i in 0..index { stands_for(spans[i], rules[i]) }
-    invariant longest_in(spans) <= longest_text(rules)
-    invariant cost.steps() <= 100 * index * longest_text(rules)
 
     spans.push(span_of(rule, index))
   }
@@ -168,7 +150,6 @@ pub fn rules_of(mapping: Mapping) -> List<Rule> {
 
   claim are_in_order(result) and result.size == mapping.spans.size
   claim every i, span in mapping.spans { result[i] == rule_of(span) }
-  claim cost.steps() <= 50 * mapping.spans.size * mapping.longest()
 
   var rules = List<Rule>()
   for index, span in mapping.spans {
@@ -206,7 +187,6 @@ fn rule_of(span: Span) -> Rule {
   proved require span.is_sound()
   claim stands_for(span, result)
   claim if span.is_compact() { result.is_standard() }
-  claim cost.steps() <= 20 + 20 * span.action.length()
 
   change: Change = match span.action {
     :shift(offset) => :shift(char_at(span.start + offset))

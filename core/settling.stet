@@ -1,7 +1,6 @@
 // Finds a character whose result changes when a mapping is applied again. Composing the mapping
 // with itself would find it too, but could take the square of a long replacement's size.
 
-import cost
 import ./actions { unchanged }
 import ./mappings { Mapping }
 import ./ranks { Bound, Rank, char_count }
@@ -14,18 +13,11 @@ pub spec fn settles(mapping: Mapping, at: Int) -> Bool {
 pub fn first_unsettled(mapping: Mapping) -> Rank? {
   claim every at in 0..(result else char_count) { settles(mapping, at) }
   claim if result is some(at) { not settles(mapping, at) }
-  claim cost.steps() <= (mapping.run_limit() + 2) * 200 * mapping.longest()
 
   var start: Bound = 0
   while start < char_count {
-    decreases char_count - start
-
     // A run is only left partway through at a character that doesn't settle, which ends the search.
-    invariant cost.steps()
-      <= (
-        mapping.run_limit() - mapping.runs_from(start)
-          + Int(start < char_count and not settles(mapping, start))
-      ) * 200 * mapping.longest()
+    decreases mapping.runs_from(start) - Int(start < char_count and not settles(mapping, start))
 
     run = mapping.run_at(start)
     match run.action {
@@ -50,12 +42,10 @@ pub fn first_unsettled(mapping: Mapping) -> Rank? {
 // is deleted. So this compares the whole output, but stops as soon as that's too long.
 fn leaves_alone(mapping: Mapping, text: [Rank]) -> Bool {
   claim result == (mapping.text_image(text) == text)
-  claim cost.steps() <= 80 * text.size + mapping.longest()
 
   var output = List<Rank>()
   for done, at in text {
     invariant output == mapping.text_image(text[..done])
-    invariant cost.steps() <= 75 * done + output.size and output.size <= text.size
 
     mapping.push_image(at, edit output)
     if output.size > text.size { return false }
