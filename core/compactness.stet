@@ -77,7 +77,6 @@ proof fn first_spans_are_same(a: Mapping, b: Mapping, count: Int) {
     span = a.spans[index]
     span_gives_image(a, index, span.start)
     span_gives_image(b, index, span.start)
-    span_gives_image(a, index, span.end - 1)
     span_gives_image(b, index, span.end - 1)
   }
 }
@@ -117,8 +116,4 @@ proof fn span_is_longest(mapping: Mapping, index: Int) {
 
   spec span = mapping.spans[index]
   claim mapping.image(span.end) == [Int(span.end)] or not span.could_take(mapping.image(span.end))
-
-  if index + 1 < mapping.spans.size and mapping.spans[index + 1].start == span.end {
-    span_gives_image(mapping, index + 1, span.end)
-  }
 }
