@@ -84,7 +84,7 @@ These hold for every table and every text. proved.stet states most of them about
 - Every call on a Table ends, and none panics, as long as memory lasts.
 - The loops that walk through the characters, to compose, compare, find sources and check stability,
   go a range at a time. The number of their turns is limited by the number of rules, however wide
-  the ranges are. With n rules, `stability` and `sources_containing` take at most 2n + 1 turns. With
+  the ranges are. With n rules, `stability` and `sources_containing` take at most 2n + 2 turns. With
   n and m rules, `differences` and `==` take at most 6(n + m) + 8, and `then` (2n + 1)(2m + 1).
   `sources_of` uses the same loop as `differences`. Adding a range to a table takes at most three
   turns.
