@@ -1,7 +1,7 @@
 // The package's promises, stated about the text that `apply` returns. This file is only here for
 // its proofs, and users can't import it.
 
-import ./charmap { Rule, Table, output_in_order }
+import ./charmap { Range, Rule, Table, output_in_order }
 import ./core/ranks {
   char_count, rank, spelling, spelling_has_ranks, spelling_of_one, spelling_tells_texts_apart,
 }
@@ -12,6 +12,17 @@ pub fn the_identity_changes_nothing(text: Str) -> Bool {
   output = Table.identity().apply(text)
   proof spelling_tells_texts_apart(output, text)
   output == text
+}
+
+// The promises about a pass, and about when it's refused, speak of its rules' fields. This ties
+// those to what the user wrote, so that a range can't be widened or turned around on the way.
+pub fn rules_are_as_declared(first: Char, last: Char, to: Char, text: Str) -> Bool {
+  claim result
+
+  range = Range { first, last }
+  Rule.shift(first, last, to) == Rule { range, change: :shift(to) }
+    and Rule.replace(first, last, text) == Rule { range, change: :replace(text) }
+    and Rule.delete(first, last) == Rule { range, change: :delete }
 }
 
 pub fn other_characters_are_left_alone(pass: [Rule], char: Char) -> Bool {
