@@ -1,35 +1,96 @@
-// Checks by the clock that composing many passes doesn't take the square of their number.
+// Checks by the clock that no call takes the square of its input's size, whichever way that grows.
 
 import charmap { Rule, Table }
 
-// Making an input this many times as large takes about as many times as long, or a little more.
+// An input that's this many times as large takes about as many times as long, or a little more.
 // Work that grows with its square takes a thousand times as long, so a busy machine has room.
 const growth = 32
 const allowed_slowdown = 250
+
+const small_size = 250
+
+// Shorter times than this are too close to the clock's tick to compare.
+const shortest_time = 20us
+
+type Shape =
+  | many_rules
+  | many_overlaps
+  | long_replacement
+  | many_passes
+  | many_passes_after_a_large_one
+  | many_passes_that_feed_the_next
+  | many_passes_that_make_one_rule
+
+data Timing { call: Text, time: Duration }
 
 fn nth_char(n: Int) -> Char {
   Char.of(u32(0x2_0000 + n)) else panic("there are enough of them")
 }
 
-// The best of several tries leaves out the time that other programs took.
-fn time_to_compose(count: Int) -> Duration {
-  var tables = List<Table>()
-  for n in 0..count {
-    tables.push(Table.new([Rule.replace(nth_char(n), nth_char(n), "w{n} ")]))
-  }
+fn replace_nth(n: Int, text: Str) -> Rule { Rule.replace(nth_char(n), nth_char(n), text) }
 
+fn Shape.passes(self, size: Int) -> List<List<Rule>> {
+  words = List.filled_by(size, n => replace_nth(size - n, "w{n} "))
+  match self {
+    :many_rules => [words]
+    :many_overlaps => [List.filled_by(size, n => Rule.delete(nth_char(n), nth_char(n + size)))]
+    :long_replacement => [[replace_nth(0, "w".repeat(size))]]
+    :many_passes => words.map(rule => [rule])
+    :many_passes_after_a_large_one =>
+      [words] + List.filled_by(size, n => [Rule.delete(nth_char(-n), nth_char(-n))])
+    :many_passes_that_feed_the_next => List.filled_by(size, n => {
+      [replace_nth(n, if n % 4 == 3 { "w{n}" } else { "{nth_char(n + 1)}." })]
+    })
+    :many_passes_that_make_one_rule =>
+      List.filled_by(size, n => [replace_nth(n, "{nth_char(n + 1)}")])
+  }
+}
+
+// The best of several tries leaves out the time that other programs took.
+fn timed<E>(call: Str, is_right: fn() -> Bool fails E) -> Timing fails E {
   var best: Duration = 1h
-  for _ in 0..3 {
+  for _ in 0..5 {
     start = Clock.monotonic()
-    if Table.compose(tables).rules().size != count { panic("wrong answer") }
+    if not is_right() { panic("{call} gave a wrong answer") }
     best = min(best, Clock.monotonic() - start)
   }
 
-  best
+  Timing { call, time: best }
+}
+
+fn tables_of(passes: [List<Rule>]) -> List<Table> { passes.map(pass => Table.new(pass)) }
+
+fn time_each_call(shape: Shape, size: Int) -> List<Timing> {
+  passes = shape.passes(size)
+  tables = tables_of(passes)
+  table = Table.compose(tables)
+  text = List.filled_by(size, n => "{nth_char(n)}").join("")
+
+  // Every shape's table is stable, so that the check has to go through all of it.
+  [
+    timed("new", () => tables_of(passes).size == tables.size),
+    timed("compose", () => Table.compose(tables) == table),
+    timed("then", () => table.then(table) == table),
+    timed("rules", () => table.rules().size > 0),
+    timed("apply", () => table.apply(text) != text),
+    timed("differences", () => table.differences(Table.identity()).size == 1),
+    timed("stability", () => table.stability() == :stable),
+    timed("sources_of", () => table.sources_of(text) == []),
+    timed("sources_containing", () => table.sources_containing('?').size == 1),
+  ]
 }
 
 fn main() {
-  small = time_to_compose(250)
-  large = time_to_compose(250 * growth)
-  if large > small * allowed_slowdown { panic("composing went from {small} to {large}") }
+  var too_slow = 0
+  for shape in Shape.all {
+    small = time_each_call(shape, small_size)
+    for i, large in time_each_call(shape, small_size * growth) {
+      if large.time > max(small[i].time, shortest_time) * allowed_slowdown {
+        Console.print("{large.call} with {shape.name} went from {small[i].time} to {large.time}")
+        too_slow += 1
+      }
+    }
+  }
+
+  if too_slow > 0 { panic("some calls grow too fast") }
 }

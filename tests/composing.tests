@@ -48,3 +48,11 @@ test "passes over wide ranges compose correctly for every character" {
   in_order = tables[2].apply(tables[1].apply(tables[0].apply(text)))
   expect Table.compose(tables).apply(text) == in_order
 }
+
+// Composing just the later passes would make a text of 2^200 characters.
+test "expansions of a character that an earlier pass removed cost nothing" {
+  remove = Table.new([Rule.delete('a', 'a')])
+  double = Table.new([Rule.replace('a', 'a', "aa")])
+  before = List.filled(each(0..4), Table.identity())
+  expect Table.compose(before + [remove] + List.filled(200, double)) == remove
+}
