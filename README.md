@@ -57,10 +57,17 @@ Only `Table.new` can fail. Its `Problem` names rules by their positions, from 0:
 - `:shift_too_far(index)`: a shift runs past U+10FFFF.
 
 ## Size and speed
-There are no limits but memory. A table holds each replacement in full, so composing passes that
-expand one another's output multiplies their lengths. On the machine that it was written on, a
-typical table is applied to English at about 600 MB/s, and to mixed scripts at about 280 MB/s. On a
-table with a separate rule for all 1,112,064 characters, each call takes under half a second.
+There are no limits but memory. On the machine that it was written on, a typical table is applied to
+English at about 600 MB/s, and to mixed scripts at about 280 MB/s. On a table with a separate rule
+for all 1,112,064 characters, each call takes under half a second. `Table.compose` takes a tenth of
+a second for 32,000 small passes, so use it for a long list, and not `then` in a loop.
+
+Expansions can make composing cost more:
+- A table holds each replacement in full, so passes that expand one another's output multiply their
+  lengths. That text may be built even if another pass deletes it.
+- Passes that multiply lengths are added one at a time, so thousands of them take seconds.
+- A replacement is copied for each rule that leads to it. 100,000 rules that lead to one of 100,000
+  characters take 3 seconds.
 
 ## What's proved
 These hold for every table and every text. proved.stet states most of them about the text that
@@ -98,6 +105,8 @@ These hold for every table and every text. proved.stet states most of them about
 ## What's only tested
 - That a whole call costs no more for wide ranges. test/wide_ranges.stet times each kind of call on
   them, and fails if one takes over a fiftieth of the time needed to visit every character.
+- That a call doesn't take the square of its input's size, apart from the cases under "Size and
+  speed". test/growth.stet times each kind of call as the rules, the passes or a replacement grow.
 - How ranges, rules and problems are printed.
 
 The tests also compare the calls with a model that works a character at a time, and run the package

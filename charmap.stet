@@ -7,7 +7,7 @@ must not panic
 
 import ./core/applying { Shortcuts }
 import ./core/compactness { is_exact_cover }
-import ./core/composing
+import ./core/composing { multiplies_lengths }
 import ./core/mappings { Mapping }
 import ./core/queries
 import ./core/ranges { any_covers, are_tidy }
@@ -83,7 +83,7 @@ pub fn Table.then(self, next: Table) -> Table {
   claim every text: Text {
     result.output(spelling(text)) == next.output(@output(spelling(text)))
   } by {
-    composing.composes_texts(result.mapping, @mapping, next.mapping, text)
+    composing.composes_texts(result.mapping, @mapping, next.mapping, spelling(text))
   }
 
   Table.of(composing.compose(@mapping, next.mapping))
@@ -96,16 +96,69 @@ pub fn Table.compose(tables: [Table]) -> Table {
     result.output(spelling(text)) == output_in_order(tables, spelling(text))
   }
 
-  var composed = Table.identity()
-  for done, table in tables {
+  // Each `then` goes through the whole of the table so far, so one for each table would take the
+  // square of their number. Neighbors are joined first, in rounds that each about halve the list.
+  var groups = copy tables, expected_size = tables.size
+  while expected_size > 1 {
     invariant every text: Text {
-      composed.output(spelling(text)) == output_in_order(tables[..done], spelling(text))
+      output_in_order(groups, spelling(text)) == output_in_order(tables, spelling(text))
     }
 
-    composed = composed.then(table)
+    groups = joined_in_pairs(groups)
+    expected_size = expected_size.ceil_div(2)
+  }
+
+  var composed = Table.identity()
+  for done, group in groups {
+    invariant every text: Text {
+      composed.output(spelling(text)) == output_in_order(groups[..done], spelling(text))
+    }
+
+    composed = composed.then(group)
   }
 
   composed
+}
+
+// Two tables that multiply a replacement's length are left apart. The tables before them may have
+// removed its character, and then the result has no need of a text that could fill the memory.
+fn joined_in_pairs(tables: [Table]) -> List<Table> {
+  claim every text: Text {
+    output_in_order(result, spelling(text)) == output_in_order(tables, spelling(text))
+  }
+
+  var joined = List<Table>(), done: Size = 0
+  while done < tables.size {
+    invariant done <= tables.size and every text: Text {
+      output_in_order(joined, spelling(text)) == output_in_order(tables[..done], spelling(text))
+    }
+
+    table = tables[done]
+    if tables.get(done + 1) is some(next) and not multiplies_lengths(table.mapping, next.mapping) {
+      pair = table.then(next)
+      prove every text: Text {
+        output_in_order(joined + [pair], spelling(text))
+          == output_in_order(tables[..done + 2], spelling(text))
+      } by {
+        composing.composes_texts(
+          pair.mapping,
+          table.mapping,
+          next.mapping,
+          output_in_order(joined, spelling(text)),
+        )
+        prove output_in_order(tables[..done + 1], spelling(text))
+          == table.output(output_in_order(tables[..done], spelling(text)))
+      }
+
+      joined.push(pair)
+      done += 2
+    } else {
+      joined.push(table)
+      done += 1
+    }
+  }
+
+  joined
 }
 
 // Returns the characters that each become exactly `text`, as the fewest ranges, in order. That
@@ -176,7 +229,7 @@ pub proof fn Table.settles_texts(self, text: Str) {
   require every at in 0..char_count { settles(@mapping, at) }
   claim @output(@output(spelling(text))) == @output(spelling(text))
 
-  composing.composes_texts(@mapping, @mapping, @mapping, text)
+  composing.composes_texts(@mapping, @mapping, @mapping, spelling(text))
 }
 
 // Tables that do the same are stored in the same way.

@@ -3,7 +3,7 @@
 
 import ./actions { Action }
 import ./mappings { Mapping, Span }
-import ./ranks { Bound, Rank, char_count, spelling, spelling_has_ranks }
+import ./ranks { Bound, Rank, char_count }
 
 pub fn compose(first: Mapping, second: Mapping) -> Mapping {
   claim every at in 0..char_count { result.image(at) == second.text_image(first.image(at)) }
@@ -75,13 +75,25 @@ fn translate(mapping: Mapping, text: [Rank]) -> List<Rank> {
   output
 }
 
-// What holds for each character holds for a whole text.
-pub proof fn composes_texts(composed: Mapping, first: Mapping, second: Mapping, text: Str) {
-  require every at in 0..char_count { composed.image(at) == second.text_image(first.image(at)) }
-  claim composed.text_image(spelling(text)) == second.text_image(first.text_image(spelling(text)))
+// Says whether `second` expands more than one character of a replacement that `first` makes. If it
+// doesn't, no replacement of their composition is longer than one of each put together.
+pub fn multiplies_lengths(first: Mapping, second: Mapping) -> Bool {
+  first.spans.any(
+    span => span.action is :replace(text) and text.count(at => expands(second, at)) > 1
+  )
+}
 
-  spelling_has_ranks(text)
-  composes_ranks(composed, first, second, spelling(text))
+fn expands(mapping: Mapping, at: Rank) -> Bool {
+  mapping.run_at(at).action is :replace(replacement) and replacement.size > 1
+}
+
+// What holds for each character holds for a whole text. A number that isn't a rank does no harm
+// there, since every mapping leaves it alone.
+pub proof fn composes_texts(composed: Mapping, first: Mapping, second: Mapping, text: [Int]) {
+  require every at in 0..char_count { composed.image(at) == second.text_image(first.image(at)) }
+  claim composed.text_image(text) == second.text_image(first.text_image(text))
+
+  composes_ranks(composed, first, second, text)
 }
 
 proof fn composes_ranks(composed: Mapping, first: Mapping, second: Mapping, text: [Int]) {

@@ -1,4 +1,5 @@
-// Checks by the clock that no call takes the square of its input's size, whichever way that grows.
+// Checks by the clock that no call takes the square of its input's size, for several shapes of
+// input. README.md lists the expansions that do cost more, under "Size and speed".
 
 import charmap { Rule, Table }
 

@@ -56,3 +56,11 @@ test "expansions of a character that an earlier pass removed cost nothing" {
   before = List.filled(each(0..4), Table.identity())
   expect Table.compose(before + [remove] + List.filled(200, double)) == remove
 }
+
+test "passes that multiply each other's output are composed in order" {
+  double = Table.new([Rule.replace('a', 'a', "aa")])
+  rename = Table.new([Rule.shift('a', 'b', 'b')])
+  before = List.filled(each(0..4), Table.identity())
+  table = Table.compose(before + List.filled(5, double) + [rename, double])
+  expect table.apply("ab") == "b".repeat(32) + "c"
+}
