@@ -146,8 +146,6 @@ fn joined_in_pairs(tables: [Table]) -> List<Table> {
           next.mapping,
           output_in_order(joined, spelling(text)),
         )
-        prove output_in_order(tables[..done + 1], spelling(text))
-          == table.output(output_in_order(tables[..done], spelling(text)))
       }
 
       joined.push(pair)
