@@ -11,6 +11,8 @@
 - **Does a character "lead to" a result that is only a part of what it expands to?** Both readings
   are useful, so there is a query for each: the whole result is a given text, or the result
   contains a given character.
+- **Which conflict is named when a pass has several?** Any real one. It needn't be at the lowest
+  character, and reordering the rules may change it. The alternative is always to name the lowest.
 
 ## Rules that must always hold
 1. A pass does to each character what I declared, and leaves every other character alone.

@@ -90,16 +90,16 @@ These hold for every table and every text. proved.stet states most of them about
   becomes one character as a shift.
 - Every call on a Table ends, and none panics, as long as memory lasts.
 - The loops that walk through the characters, to compose, compare, find sources and check stability,
-  go a range at a time. The number of their turns is limited by the number of rules, however wide
-  the ranges are. With n rules, `stability` and `sources_containing` take at most 2n + 2 turns. With
-  n and m rules, `differences` and `==` take at most 6(n + m) + 8, and `then` (2n + 1)(2m + 1).
-  `sources_of` uses the same loop as `differences`. Adding a range to a table takes at most three
-  turns.
+  go a range at a time. The number of their turns is limited by the size of the table's `rules()`,
+  however wide the ranges are. That list can be longer than the pass that was declared. With n
+  rules in it, `stability` and `sources_containing` take at most 2n + 2 turns. With n and m,
+  `differences` and `==` take at most 6(n + m) + 8, and `then` (2n + 1)(2m + 1). `sources_of` uses
+  the same loop as `differences`. Adding a range to a table takes at most three turns.
 
 ### Where the proofs stop
 - They trust the standard library's own code.
 - The limits on turns are the `decreases` lines of those loops. They don't cover the work inside a
-  turn, or a loop that's added later.
+  turn, how often `Table.compose` calls `then`, or a loop that's added later.
 - Nothing says which conflict is reported when a pass has several.
 
 ## What's only tested
