@@ -1,18 +1,10 @@
 # Notes
 
 ## Open questions about the spec
-- **Is every overlap a conflict?** We take it that it isn't. Two ranges of a pass conflict only if
-  they give some character different results. Ranges that overlap and agree have one meaning, and
-  are accepted.
-- **What does a shift do at U+D800 to U+DFFF?** Those code points aren't characters, so ranges and
-  shifts step over them: the character after U+D7FF is U+E000. A shift pairs the nth character of
-  its range with the nth character from its target. That differs from adding a number to the code
-  point only if the range or its target runs across that gap.
-- **Does a character "lead to" a result that is only a part of what it expands to?** Both readings
-  are useful, so there is a query for each: the whole result is a given text, or the result
-  contains a given character.
-- **Which conflict is named when a pass has several?** Any real one. It needn't be at the lowest
-  character, and reordering the rules may change it. The alternative is always to name the lowest.
+- **Is a CR without an LF allowed in a comment?** We take it that it is, since only LF and CRLF end
+  a line. So in `# note<CR>delete 'a'` the rule is part of the comment, though some editors show it
+  on a line of its own. The alternative is to refuse that line. Anywhere else such a CR is
+  unreadable, even as the text's last character.
 
 ## Rules that must always hold
 1. A pass does to each character what I declared, and leaves every other character alone.
@@ -25,12 +17,27 @@
 6. When I ask which characters lead to a result, none is missed and none is wrong.
 7. A table has the fewest ranges that cover just the characters it changes, and a wide range costs
    no more than a narrow one.
+8. Any table, once written, reads back as an equal table, and equal tables are written identically.
+   A written text that was cut short never reads as a different table.
+9. An accepted text does exactly what its passes would do if declared in code and run in order. No
+   rule is silently skipped.
+10. A text that keeps the format's rules is never refused. Any other is refused without a crash, and
+    the lines named are really at fault.
+11. Writing, and reading the list of passes, take time in step with the text's length, however wide
+    the ranges or long the lines.
 
 ## Other rules
+- A shift pairs the nth character of its range with the nth character from its target, and the
+  character after U+D7FF is U+E000. That differs from adding a number to the code point only if the
+  range or its target runs across the surrogates.
 - The order of the rules in a pass doesn't change what it does.
 - A pass with several problems reports one. The first rule that's backward or shifts too far comes
-  before any conflict.
+  before any conflict. Of several conflicts, any real one may be named. It needn't be at the lowest
+  character, and reordering the rules may change it.
 - A table lists its rules in its own form, which may not be how they were declared. One character
   that becomes one character is listed as a shift, and a replacement by nothing as a deletion.
 - A rule that maps characters to themselves still counts: it conflicts with a rule that changes
   one of them.
+- A line that's unreadable is reported as that, even if its range is also backward or its shift too
+  far. That includes a rule after `end`.
+- A comment needs no space before it, but a quote or a bracket does: `with"ss"` is unreadable.

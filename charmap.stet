@@ -77,6 +77,17 @@ pub fn Table.rules(self) -> List<Rule> {
   rules_of(@mapping)
 }
 
+// Returns the table as a text to save: its `rules()`, one to a line, and then `end`.
+pub fn Table.to_text(self) -> Text {
+  claim terminates
+
+  var text = ""
+  for rule in @rules() { text.add("{rule}\n") }
+
+  text.add("end\n")
+  text
+}
+
 // Returns one table that does what this one does and then what `next` does.
 pub fn Table.then(self, next: Table) -> Table {
   claim terminates
