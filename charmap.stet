@@ -12,6 +12,7 @@ import ./core/mappings { Mapping }
 import ./core/queries
 import ./core/ranges { any_covers, are_tidy }
 import ./core/ranks { char_at, char_count, rank, ranks_of, spelling }
+import ./core/reading
 import ./core/rules { are_in_order, follows, mapping_of, rules_of }
 import ./core/settling { first_unsettled, settles }
 
@@ -20,6 +21,7 @@ pub type Change = rules.Change
 pub type Rule = rules.Rule
 pub type Conflict = rules.Conflict
 pub type Problem = rules.Problem
+pub type TextProblem = reading.TextProblem
 
 // An unstable table comes with a character whose output changes when the table is applied again.
 pub type Stability = stable | unstable(Char)
@@ -42,6 +44,23 @@ pub fn Table.new(pass: [Rule]) -> Table fails Problem {
   claim if fails Problem(problem) { problem.is_in(pass) and problem.comes_first(pass) }
 
   Table.of(mapping_of(pass))
+}
+
+// Reads a text as the list of its passes. README.md describes the text.
+pub fn Table.parse_passes(text: Str) -> List<Table> fails TextProblem {
+  claim terminates
+
+  var tables = List<Table>()
+  for mapping in take reading.mappings_of(reading.lines_of(text)) { tables.push(Table.of(mapping)) }
+
+  tables
+}
+
+// Reads a text as the one table that its passes compose to.
+pub fn Table.parse(text: Str) -> Table fails TextProblem {
+  claim terminates
+
+  Table.compose(Table.parse_passes(text))
 }
 
 // The table that changes nothing.

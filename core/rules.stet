@@ -168,13 +168,18 @@ spec fn stands_for(span: Span, rule: Rule) -> Bool {
     and every at in span.start..span.end { span.action.image(at) == rule.image(at) }
 }
 
+// Fails if the rule is wrong by itself, whatever else is in its pass.
+pub fn check_alone(rule: Rule, index: Size) fails Problem {
+  size = rank(rule.range.last) + 1 - rank(rule.range.first)
+  if size <= 0 { fail :backward_range(index) }
+  if rule.change is :shift(to) and rank(to) + size > char_count { fail :shift_too_far(index) }
+}
+
 fn span_of(rule: Rule, index: Size) -> Span fails Problem {
+  check_alone(rule, index)
   start = rank(rule.range.first)
   end = rank(rule.range.last) + 1
-  if end <= start { fail :backward_range(index) }
-
   action: Action = match rule.change {
-    :shift(to) if rank(to) + (end - start) > char_count => fail :shift_too_far(index)
     :shift(to) => :shift(rank(to) - start)
     :replace(text) => :replace(ranks_of(text))
     :delete => :replace([])

@@ -1,0 +1,153 @@
+import charmap { Conflict, Rule, Table, TextProblem }
+
+const form_cleanup = """
+  # Form cleanup
+  shift '！'..'～' to '!'   # wide forms
+  then
+  delete U+0000..U+001f
+  then
+  shift 'A'..'Z' to 'a'
+  replace 'ß' with "ss"
+  end
+
+  """
+
+test "a text reads as its passes" {
+  expect Table.parse_passes(form_cleanup) == [
+    Table.new([Rule.shift('！', '～', '!')]),
+    Table.new([Rule.delete('\0', '\u{1f}')]),
+    Table.new([Rule.shift('A', 'Z', 'a'), Rule.replace('ß', 'ß', "ss")]),
+  ]
+}
+
+test "a text reads as the table that its passes compose to" {
+  table = Table.parse(form_cleanup)
+  expect table.apply("Ｇroß\t４２") == "gross42"
+  expect table.stability() == :stable
+  expect table.to_text() == """
+    delete U+0000..U+001F
+    shift U+0041..U+005A to U+0061
+    replace U+00DF with [U+0073 U+0073]
+    shift U+FF01..U+FF20 to U+0021
+    shift U+FF21..U+FF3A to U+0061
+    shift U+FF3B..U+FF5E to U+005B
+    end
+
+    """
+}
+
+test "a text that lost more than its last LF is refused" {
+  table = Table.parse(form_cleanup)
+  for text in [form_cleanup, table.to_text()] {
+    expect Table.parse(text.first_bytes(text.size - 1)) == table
+    for size in 0..text.size - 1 { expect Table.parse(text.first_bytes(size)) fails }
+  }
+}
+
+test "a text may have a byte order mark, CRLF, tabs, and anything in quotes" {
+  text = "\u{feff}replace '#' with \"# '\"#why\r\n\tshift ''' to '\"' \r\ndelete ' '\r\n"
+    + "replace '.'..'.' with [ U+002e\tU+01F600 ]\r\nend"
+  expect Table.parse_passes(text).size == 1
+  expect Table.parse(text).apply("a #'.") == "a# '\".😀"
+}
+
+test "a pass may be empty" {
+  expect Table.parse_passes("end") == [Table.identity()]
+  expect Table.parse_passes("then\nthen\nend\n\n# done\n") == List.filled(3, Table.identity())
+  expect Table.parse(each("end", "then\nthen\nend\n\n# done\n")).to_text() == "end\n"
+}
+
+test "end is required" {
+  text = each("", "\u{feff}", "delete 'a'\n# end\n", "# note\rend\r")
+  expect Table.parse(text) fails :missing_end
+}
+
+test "a table is written in its own form, and not as it was read" {
+  text = "replace 'a'..'c' with \"b\"\nreplace 'x' with []\nreplace 'y' with \"\"\n"
+    + "shift U+D7FF..U+E000 to U+10FFFE\nend"
+  expect Table.parse(text).to_text() == """
+    shift U+0061 to U+0062
+    shift U+0063 to U+0062
+    delete U+0078..U+0079
+    shift U+D7FF..U+E000 to U+10FFFE
+    end
+
+    """
+}
+
+test "an unreadable line is named, counting blank lines and comments" {
+  line = each(
+    "delete U+41",
+    "delete U+0000041",
+    "delete u+0041",
+    "delete U+D800",
+    "delete U+110000",
+    "Delete 'a'",
+    "delete'a'",
+    "delete 'ab'",
+    "delete ''",
+    "delete 'a' .. 'z'",
+    "delete 'a' 'b'",
+    "delete 'a'\rdelete 'b'",
+    "\u{feff}delete 'a'",
+    `shift 'a' to "b"`,
+    "replace 'a' with 'b'",
+    `replace 'a' with "b`,
+    `replace 'a' with "b"c"`,
+    "replace 'a' with ['b']",
+    "replace 'a' with [U+0062U+0063]",
+    "then delete 'a'",
+    "delete 'z'..'a' oops",
+    "delete '\n'",
+    "replace 'a' with \"b\nc\"",
+    "delete 'a'\r\r",
+  )
+
+  expect Table.parse("# note\n\n{line}\nend\n") fails :unreadable(3)
+}
+
+test "only one byte order mark is ignored, and a CR alone ends no line" {
+  expect Table.parse(each("\u{feff}\u{feff}end", " \u{feff}end", "end\r")) fails :unreadable(1)
+}
+
+test "a rule or a keyword after end is unreadable" {
+  after = each("delete 'b'\nend\n", "delete 'z'..'a'", "then", "end")
+  expect Table.parse("delete 'a'\nend\n{after}") fails :unreadable(3)
+}
+
+test "a conflict names both lines and the character" {
+  expect Table.parse(
+    "delete 'x'\nthen\n# letters\nshift 'a'..'z' to 'A'\n\ndelete 'q'\nend\n"
+  ) fails :conflict(Conflict { earlier: 4, later: 6, char: 'q' })
+
+  apart = Table.parse("delete 'x'\nthen\n# letters\nshift 'a'..'z' to 'A'\nthen\ndelete 'q'\nend\n")
+  expect apart.apply("xqa") == "QA"
+}
+
+test "the first pass with a conflict is the one reported" {
+  text = "then\ndelete 'z'\nshift 'z' to 'y'\nthen\ndelete 'a'\nshift 'a' to 'b'\nend"
+  expect Table.parse(text) fails :conflict(Conflict { earlier: 2, later: 3, char: 'z' })
+}
+
+test "a wrong line comes first, then a missing end, and then a conflict" {
+  start = "delete 'a'\nshift 'a' to 'b'\nthen\n"
+  too_far = "shift 'a'..'c' to U+10FFFE"
+  expect Table.parse("{start}delete 'z'..'a'\n{too_far}\noops\n") fails :backward_range(4)
+  expect Table.parse("{start}\n{too_far}\noops\n") fails :shift_too_far(5)
+  expect Table.parse("{start}\n\noops\n") fails :unreadable(6)
+  expect Table.parse("{start}\n\n\n") fails :missing_end
+  expect Table.parse("{start}\n\nend\n") fails :conflict(Conflict {
+    earlier: 1,
+    later: 2,
+    char: 'a',
+  })
+}
+
+test "a text's problems are worded for people" {
+  conflict = TextProblem.conflict(Conflict { earlier: 4, later: 6, char: 'q' })
+  expect "{conflict}" == "lines 4 and 6 give U+0071 different results"
+  expect "{TextProblem.unreadable(3)}" == "line 3 is unreadable"
+  expect "{TextProblem.backward_range(4)}" == "the range on line 4 ends before it starts"
+  expect "{TextProblem.shift_too_far(5)}" == "line 5 shifts characters past U+10FFFF"
+  expect "{TextProblem.missing_end}" == "the text has no `end`, so it may have been cut short"
+}
