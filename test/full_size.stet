@@ -64,9 +64,31 @@ fn time_largest_tables() {
   ]
 
   if answers.has(false) { panic("wrong answers: {answers}") }
+  time_round_trip("them", mirror, 1_112_065, "shift U+0000 to U+10FFFF")
+}
+
+fn time_round_trip(name: Str, table: Table, line_count: Int, first_line: Str) {
+  text = timed("write {name}", () => table.to_text())
+  lines = text.lines()
+  if lines.size != line_count or lines[0] != first_line { panic("wrong text for {name}") }
+
+  passes = timed("read {name} as passes", () => Table.parse_passes(text))
+  read_back = timed("read {name} as a table", () => Table.parse(text))
+  if passes != [table] or read_back != table { panic("{name} didn't read back") }
+}
+
+fn time_longest_lines() {
+  million = "b".repeat(1_000_000)
+  table = Table.new([Rule.replace('a', 'a', million)])
+  line = "replace U+0061 with [{"U+0062 ".repeat(999_999)}U+0062]"
+  time_round_trip("a replacement by a million characters", table, 2, line)
+
+  quoted = "replace 'a' with \"{million}\"\nend"
+  if timed("read it in quotes", () => Table.parse(quoted)) != table { panic("wrong table") }
 }
 
 fn main() {
   time_texts()
   time_largest_tables()
+  time_longest_lines()
 }

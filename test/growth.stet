@@ -17,6 +17,7 @@ type Shape =
   | many_rules
   | many_overlaps
   | long_replacement
+  | long_replacement_before_many_rules
   | many_passes
   | many_passes_after_a_large_one
   | many_passes_that_feed_the_next
@@ -36,6 +37,7 @@ fn Shape.passes(self, size: Int) -> List<List<Rule>> {
     :many_rules => [words]
     :many_overlaps => [List.filled_by(size, n => Rule.delete(nth_char(n), nth_char(n + size)))]
     :long_replacement => [[replace_nth(0, "w".repeat(size))]]
+    :long_replacement_before_many_rules => [[replace_nth(0, "w".repeat(size))] + words]
     :many_passes => words.map(rule => [rule])
     :many_passes_after_a_large_one =>
       [words] + List.filled_by(size, n => [Rule.delete(nth_char(-n), nth_char(-n))])
@@ -61,11 +63,17 @@ fn timed<E>(call: Str, is_right: fn() -> Bool fails E) -> Timing fails E {
 
 fn tables_of(passes: [List<Rule>]) -> List<Table> { passes.map(pass => Table.new(pass)) }
 
+// Writes the passes as they were declared, with their overlaps.
+fn text_of(passes: [List<Rule>]) -> Text {
+  passes.map(pass => pass.map(rule => "{rule}\n").join("")).join("then\n") + "end\n"
+}
+
 fn time_each_call(shape: Shape, size: Int) -> List<Timing> {
   passes = shape.passes(size)
   tables = tables_of(passes)
   table = Table.compose(tables)
   text = List.filled_by(size, n => "{nth_char(n)}").join("")
+  declared = text_of(passes)
 
   // Every shape's table is stable, so that the check has to go through all of it.
   [
@@ -78,6 +86,9 @@ fn time_each_call(shape: Shape, size: Int) -> List<Timing> {
     timed("stability", () => table.stability() == :stable),
     timed("sources_of", () => table.sources_of(text) == []),
     timed("sources_containing", () => table.sources_containing('?').size == 1),
+    timed("to_text", () => table.to_text().ends_with("\nend\n")),
+    timed("parse_passes", () => Table.parse_passes(declared).size == tables.size),
+    timed("parse", () => Table.parse(declared) == table),
   ]
 }
 

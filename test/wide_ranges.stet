@@ -59,6 +59,7 @@ fn main() {
   expect_within(limit, "stability", () => table.stability() == :stable)
   expect_within(limit, "sources_of", () => table.sources_of("ab") == [replaced])
   expect_within(limit, "sources_containing", () => table.sources_containing('\u{50000}') == [])
+  expect_within(limit, "to_text and parse", () => Table.parse(table.to_text()) == table)
   expect_within(limit, "differences", () => {
     table.differences(Table.identity()) == [Range { first: shifted.first, last: last_char }]
   })
