@@ -12,7 +12,7 @@ import ./core/mappings { Mapping }
 import ./core/queries
 import ./core/ranges { any_covers, are_tidy }
 import ./core/ranks { char_at, char_count, rank, ranks_of, spelling }
-import ./core/reading
+import ./core/reading { is_well_formed, lines_of, mappings_of, pass_count, rules_in }
 import ./core/rules { are_in_order, follows, mapping_of, rules_of }
 import ./core/settling { first_unsettled, settles }
 
@@ -49,9 +49,20 @@ pub fn Table.new(pass: [Rule]) -> Table fails Problem {
 // Reads a text as the list of its passes. README.md describes the text.
 pub fn Table.parse_passes(text: Str) -> List<Table> fails TextProblem {
   claim terminates
+  claim if succeeds {
+    is_well_formed(lines_of(text)) and result.size == pass_count(lines_of(text))
+  }
+
+  claim if succeeds {
+    every pass, table in result { follows(table.mapping, rules_in(lines_of(text), pass)) }
+  }
+
+  claim if fails TextProblem(problem) {
+    reading.is_real(problem, lines_of(text)) and reading.comes_first(problem, lines_of(text))
+  }
 
   var tables = List<Table>()
-  for mapping in take reading.mappings_of(reading.lines_of(text)) { tables.push(Table.of(mapping)) }
+  for mapping in take mappings_of(lines_of(text)) { tables.push(Table.of(mapping)) }
 
   tables
 }
@@ -59,6 +70,13 @@ pub fn Table.parse_passes(text: Str) -> List<Table> fails TextProblem {
 // Reads a text as the one table that its passes compose to.
 pub fn Table.parse(text: Str) -> Table fails TextProblem {
   claim terminates
+  claim if Table.parse_passes(text) returns tables {
+    succeeds and every input: Text {
+      result.output(spelling(input)) == output_in_order(tables, spelling(input))
+    }
+  }
+
+  claim if Table.parse_passes(text) fails problem { fails problem }
 
   Table.compose(Table.parse_passes(text))
 }

@@ -5,6 +5,7 @@ import ./charmap { Range, Rule, Table, output_in_order }
 import ./core/ranks {
   char_count, rank, spelling, spelling_has_ranks, spelling_of_one, spelling_tells_texts_apart,
 }
+import ./core/reading { lines_of, pass_count, rules_in }
 
 pub fn the_identity_changes_nothing(text: Str) -> Bool {
   claim result
@@ -200,6 +201,31 @@ pub fn a_character_without_sources_never_comes_out(table: Table, banned: Char, t
   if table.sources_containing(banned).size > 0 { return true }
   proof spelling_has_ranks(text)
   not table.apply(text).char_list().has(banned)
+}
+
+// Each pass of an accepted text would be accepted in code too, and make an equal table.
+pub fn a_text_does_what_its_passes_do_in_code(text: Str, index: Size, pass: [Rule]) -> Bool {
+  proved require index < pass_count(lines_of(text)) and pass == rules_in(lines_of(text), index)
+  claim succeeds and result
+
+  tables = Table.parse_passes(text) catch _ { return true }
+  proof reading.passes_hold_only_their_lines(lines_of(text), index)
+  Table.new(pass) == tables[index]
+}
+
+// If a text is accepted, the rule on each of its lines does in its pass what it would do alone.
+pub fn no_line_is_skipped(text: Str, at: Size, char: Char) -> Bool {
+  claim succeeds and result
+
+  tables = Table.parse_passes(text) catch _ { return true }
+  lines = lines_of(text)
+  some(:rule(rule)) = lines.get(at) else return true
+  if not rule.range.has(char) { return true }
+  proof reading.every_rule_is_in_its_pass(lines, at, rule)
+  together = result_for(tables[lines[..at].count(line => line is :then)], char)
+  alone = result_for(Table.new([rule]), char)
+  proof spelling_tells_texts_apart(together, alone)
+  together == alone
 }
 
 fn result_for(table: Table, char: Char) -> Text {
