@@ -9,6 +9,7 @@ import ./core/applying { Shortcuts }
 import ./core/compactness { is_exact_cover }
 import ./core/composing { multiplies_lengths }
 import ./core/mappings { Mapping }
+import ./core/printed { printed_lines }
 import ./core/queries
 import ./core/ranges { any_covers, are_tidy }
 import ./core/ranks { char_at, char_count, rank, ranks_of, spelling }
@@ -117,6 +118,7 @@ pub fn Table.rules(self) -> List<Rule> {
 // Returns the table as a text to save: its `rules()`, one to a line, and then `end`.
 pub fn Table.to_text(self) -> Text {
   claim terminates
+  claim result == printed_lines(@rules()) + "end\n"
 
   var text = ""
   for rule in @rules() { text.add("{rule}\n") }

@@ -203,6 +203,15 @@ pub fn a_character_without_sources_never_comes_out(table: Table, banned: Char, t
   not table.apply(text).char_list().has(banned)
 }
 
+pub fn equal_tables_are_written_identically(a: Table, b: Table) -> Bool {
+  claim result
+
+  if a != b { return true }
+  proof a.has_one_form(b)
+  prove a.rules() == b.rules()
+  a.to_text() == b.to_text()
+}
+
 // Each pass of an accepted text would be accepted in code too, and make an equal table.
 pub fn a_text_does_what_its_passes_do_in_code(text: Str, index: Size, pass: [Rule]) -> Bool {
   proved require index < pass_count(lines_of(text)) and pass == rules_in(lines_of(text), index)

@@ -1,5 +1,6 @@
 // Ranges of characters as users see them, and lists of them that stand for sets.
 
+import ./printed { printed_code, printed_range }
 import ./ranks { Bound, Rank, char_at, char_count, rank }
 
 // The characters from `first` to `last`, including both.
@@ -7,13 +8,23 @@ pub data Range { first: Char, last: Char }
 
 Range is Shown {
   fn text(self) -> Text {
+    claim result == printed_range(self)
+
     if @first == @last { code_of(@first) } else { "{code_of(@first)}..{code_of(@last)}" }
   }
 }
 
 // Characters are shown by number, since those that get cleaned up are often invisible or look
 // alike.
-pub fn code_of(char: Char) -> Text { "U+{Int(char).hex(4).upper_ascii()}" }
+pub fn code_of(char: Char) -> Text {
+  claim result == printed_code(Int(char))
+
+  lower = u64(Int(char)).hex(4)
+  digits = lower.upper_ascii()
+  proof printed.case_keeps_value(lower, digits)
+  proof printed.digits_print_code(digits, Int(char))
+  "U+{digits}"
+}
 
 pub fn Range.has(self, char: Char) -> Bool {
   claim result == @covers(rank(char))

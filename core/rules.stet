@@ -3,6 +3,7 @@
 import ./actions { Action }
 import ./mappings { Mapping, Span }
 import ./passes
+import ./printed { printed_rule }
 import ./ranges { Range, code_of }
 import ./ranks { char_at, char_count, rank, ranks_of, spelling, text_of }
 
@@ -12,6 +13,8 @@ pub data Rule { range: Range, change: Change }
 
 Rule is Shown {
   fn text(self) -> Text {
+    claim result == printed_rule(self)
+
     match @change {
       :shift(to) => "shift {@range} to {code_of(to)}"
       :replace(text) => "replace {@range} with [{text.char_list().map(code_of).join(" ")}]"
