@@ -67,3 +67,12 @@ pub proof fn case_keeps_value(a: [u8], b: [u8]) {
 
   if a.size > 0 { case_keeps_value(a[..a.size - 1], b[..b.size - 1]) }
 }
+
+pub proof fn first_code_is_printed_first(codes: [Int]) {
+  require codes.size > 0
+  claim printed_codes(codes)
+    == printed_code(codes[0]) + if codes.size == 1 { "" } else { " " + printed_codes(codes[1..]) }
+  claim printed_codes(codes).size > 0 and printed_codes(codes)[0] == 'U'
+
+  if codes.size > 1 { first_code_is_printed_first(codes[..codes.size - 1]) }
+}
