@@ -6,6 +6,7 @@ import ./core/ranks {
   char_count, rank, spelling, spelling_has_ranks, spelling_of_one, spelling_tells_texts_apart,
 }
 import ./core/reading { lines_of, pass_count, rules_in }
+import ./core/round_trip { is_written }
 
 pub fn the_identity_changes_nothing(text: Str) -> Bool {
   claim result
@@ -203,6 +204,26 @@ pub fn a_character_without_sources_never_comes_out(table: Table, banned: Char, t
   not table.apply(text).char_list().has(banned)
 }
 
+pub fn a_written_table_reads_back(table: Table) -> Bool {
+  claim succeeds and result
+
+  reads_as(table.to_text(), table)
+}
+
+// Losing the last LF changes nothing, and a text that lost any more is refused.
+pub fn a_text_that_was_cut_short_is_no_other_table(table: Table, cut: Str) -> Bool {
+  claim succeeds and result
+
+  whole = table.to_text()
+  if not whole.starts_with(cut) { return true }
+  if cut.size >= whole.size - 1 { return reads_as(cut, table) }
+
+  proof round_trip.a_cut_text_has_no_end(cut, table.rules())
+  proof round_trip.no_line_has_end(cut)
+  _ = Table.parse(cut) catch _ { return true }
+  false
+}
+
 pub fn equal_tables_are_written_identically(a: Table, b: Table) -> Bool {
   claim result
 
@@ -235,6 +256,36 @@ pub fn no_line_is_skipped(text: Str, at: Size, char: Char) -> Bool {
   alone = result_for(Table.new([rule]), char)
   proof spelling_tells_texts_apart(together, alone)
   together == alone
+}
+
+fn reads_as(text: Str, table: Table) -> Bool {
+  proved require is_written(text, table.rules())
+  claim succeeds and result
+
+  lines = lines_of(text)
+  rules = table.rules()
+  proof round_trip.written_text_has_a_line_for_each_rule(text, rules)
+  proof round_trip.a_listing_is_one_pass(lines, rules)
+  [only] = Table.parse_passes(text) else return false
+  prove rules_in(lines, 0) == rules
+  prove every at in 0..char_count { only.image(at) == table.image(at) } by {
+    cases rules.any(rule => rule.range.covers(at))
+  }
+
+  if only != table { return false }
+  composed = Table.parse(text)
+  same_text_makes_tables_equal(composed, only) and composed == table
+}
+
+fn same_text_makes_tables_equal(a: Table, b: Table) -> Bool {
+  proved require every text: Text { a.output(spelling(text)) == b.output(spelling(text)) }
+  claim result and a == b
+
+  difference = a.differences(b).first() else return true
+  text = "{difference.first}"
+  proof spelling_of_one(difference.first)
+  prove a.output(spelling(text)) == b.output(spelling(text))
+  false
 }
 
 fn result_for(table: Table, char: Char) -> Text {
