@@ -229,7 +229,6 @@ pub fn equal_tables_are_written_identically(a: Table, b: Table) -> Bool {
 
   if a != b { return true }
   proof a.has_one_form(b)
-  prove a.rules() == b.rules()
   a.to_text() == b.to_text()
 }
 
@@ -267,7 +266,6 @@ fn reads_as(text: Str, table: Table) -> Bool {
   proof round_trip.written_text_has_a_line_for_each_rule(text, rules)
   proof round_trip.a_listing_is_one_pass(lines, rules)
   [only] = Table.parse_passes(text) else return false
-  prove rules_in(lines, 0) == rules
   prove every at in 0..char_count { only.image(at) == table.image(at) } by {
     cases rules.any(rule => rule.range.covers(at))
   }

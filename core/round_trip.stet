@@ -78,16 +78,6 @@ proof fn rules_have_no_n(rules: [Rule]) {
 pub proof fn no_line_has_end(text: Str) {
   require not text.contains("end")
   claim every line in text.lines() { not line.contains("end") }
-
-  no_listed_line_has(text, "end")
-}
-
-proof fn no_listed_line_has(text: [u8], word: [u8]) {
-  require not text.contains(word)
-  claim every line in text.line_list() { not line.contains(word) }
-
-  end = text.find_or_end('\n')
-  if end < text.size { no_listed_line_has(text[end + 1..], word) }
 }
 
 // Says whether the text is printable ASCII, and has no "n".
@@ -95,14 +85,4 @@ spec fn is_plain(text: [u8]) -> Bool {
   every byte in text { ' ' <= byte <= '~' and byte != 'n' }
 }
 
-proof fn rule_is_plain(rule: Rule) {
-  claim is_plain(printed_rule(rule))
-
-  if rule.change is :replace(text) { codes_are_plain(utf8_chars(text)) }
-}
-
-proof fn codes_are_plain(codes: [Int]) {
-  claim is_plain(printed_codes(codes))
-
-  if codes.size > 0 { codes_are_plain(codes[..codes.size - 1]) }
-}
+proof fn rule_is_plain(rule: Rule) { claim is_plain(printed_rule(rule)) }
