@@ -239,7 +239,8 @@ pub fn a_text_does_what_its_passes_do_in_code(text: Str, index: Size, pass: [Rul
 
   tables = Table.parse_passes(text) catch _ { return true }
   proof reading.passes_hold_only_their_lines(lines_of(text), index)
-  Table.new(pass) == tables[index]
+  table = tables.get(index) else return false
+  Table.new(pass) == table
 }
 
 // If a text is accepted, the rule on each of its lines does in its pass what it would do alone.
@@ -251,7 +252,8 @@ pub fn no_line_is_skipped(text: Str, at: Size, char: Char) -> Bool {
   some(:rule(rule)) = lines.get(at) else return true
   if not rule.range.has(char) { return true }
   proof reading.every_rule_is_in_its_pass(lines, at, rule)
-  together = result_for(tables[lines[..at].count(line => line is :then)], char)
+  table = tables.get(lines[..at].count(line => line is :then)) else return false
+  together = result_for(table, char)
   alone = result_for(Table.new([rule]), char)
   proof spelling_tells_texts_apart(together, alone)
   together == alone

@@ -20,6 +20,10 @@ pub fn Line.parse(text: Str) -> Line {
   claim if text == "end" { result is :end }
   claim if result is :end { text.contains("end") }
 
+  // Nothing is passed over but blanks and a comment.
+  claim (result is :blank)
+    == (text.bytes.first_where(byte => byte is not ' ' | '\t') is none | some('#'))
+
   var rest = text.trim_start_chars(blanks)
   line = read_line(edit rest) else return :unreadable
   rest = rest.trim_start_chars(blanks)
@@ -33,6 +37,8 @@ fn read_line(edit rest: Str) -> Line? {
 
   claim if old rest == "end" { result is some(:end) and rest == "" }
   claim if result is some(:end) { (old rest).starts_with("end") }
+  claim if result is some(:blank) { rest == old rest }
+  claim if old rest == "" or (old rest).starts_with("#") { result is some(:blank) }
 
   if accept(edit rest, "shift") { return :rule(try read_shift(edit rest)) }
   if accept(edit rest, "replace") { return :rule(try read_replace(edit rest)) }
