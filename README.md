@@ -1,7 +1,8 @@
 # charmap
 A Stet package that translates, deletes and expands characters by tables of ranges. Several cleanup
 passes can be composed into one compact table, which you can apply, compare with another, and check
-for stability. The work depends on the number of ranges, and not on how wide they are.
+for stability. The work depends on the number of ranges, and not on how wide they are. Passes can be
+declared in code or read from a text, and any table can be written as one.
 
 Add it with `stet add PATH/TO/THIS/FOLDER text/charmap`, and then:
 
@@ -35,6 +36,9 @@ demo/main.stet is a longer example.
 | `Rule.delete(first, last)` | Removes each character of the range. |
 | `Table.new(rules)` | Makes one pass. Its rules apply at once, and other characters are left alone. |
 | `Table.identity()` | Makes the table that changes nothing. |
+| `Table.parse_passes(text)` | Reads a text as the list of its passes, each a table. |
+| `Table.parse(text)` | Reads a text as the one table that its passes compose to. |
+| `table.to_text()` | Writes the table's `rules()`, one to a line, and then `end`. Every line ends in LF. |
 | `a.then(b)`, `Table.compose(tables)` | Make one table that does what the tables do in order. |
 | `table.apply(text)` | Returns the translated text. |
 | `table.rules()` | Returns the fewest rules that cover just the characters that change, in order. |
@@ -50,17 +54,72 @@ characters come back as the fewest `Range { first, last }` values, in order, and
 tests one. A Rule has the fields `range` and `change`, which is `:shift(to)`, `:replace(text)` or
 `:delete`.
 
-Only `Table.new` can fail. Its `Problem` names rules by their positions, from 0:
+Only `Table.new` and the two calls that read a text can fail. `Table.new`'s `Problem` names rules by
+their positions, from 0:
 - `:conflict(Conflict { earlier, later, char })`: two rules give `char` different results. Ranges may
   overlap where they agree.
 - `:backward_range(index)`: a range ends before it starts.
 - `:shift_too_far(index)`: a shift runs past U+10FFFF.
+
+## Passes as text
+```
+# Form cleanup
+shift '！'..'～' to '!'   # wide forms
+then
+delete U+0000..U+001f
+then
+shift 'A'..'Z' to 'a'
+replace 'ß' with "ss"
+end
+```
+
+With that in a file, a program can save the composed table:
+
+```stet
+import io
+import text/charmap { Table }
+
+fn main() {
+  cleanup = Table.parse(io.read_text("cleanup.txt"))
+  io.save("composed.txt", cleanup.to_text())
+}
+```
+
+A line is blank, or one of these, with its keywords in lower case:
+
+| Line | What it does |
+|-|-|
+| `shift RANGE to CHAR`, `replace RANGE with TEXT`, `delete RANGE` | Adds a rule to the pass. |
+| `then` | Begins the next pass. A pass may be empty. |
+| `end` | Is required, so that a text that was cut short is noticed. Only blank lines and comments may follow it. |
+
+- CHAR is `U+` and four to six hex digits in either case, or one character between apostrophes, as
+  in `'ß'` or `'''`. A surrogate, or a code past U+10FFFF, is no CHAR.
+- RANGE is CHAR, or `CHAR..CHAR` without spaces around the dots.
+- TEXT is `U+` codes in brackets, as in `[U+0073 U+0073]`, or characters between double quotes, as
+  in `"ss"`. Either may be empty.
+- Quotes have no escapes, and hold no CR or LF. A quoted TEXT holds no double quote.
+- Spaces or tabs separate words, and are also allowed at either end of a line and just inside
+  brackets. Outside quotes, `#` begins a comment that runs to the line's end.
+- Lines end in LF or CRLF, and the last needs neither. A byte order mark at the very start is
+  ignored.
+
+A text is refused with a `TextProblem`, which prints as a sentence. Its lines count from 1,
+including blank ones and comments. The first of these that applies is reported:
+1. `:unreadable(line)`, `:backward_range(line)` or `:shift_too_far(line)`, for the first line in any
+   pass that's wrong by itself. A rule or a keyword after `end` is unreadable.
+2. `:missing_end`.
+3. `:conflict(Conflict { earlier, later, char })`, in the first pass that has one. Here `earlier`
+   and `later` are lines.
 
 ## Size and speed
 There are no limits but memory. On the machine that it was written on, a typical table is applied to
 English at about 600 MB/s, and to mixed scripts at about 280 MB/s. On a table with a separate rule
 for all 1,112,064 characters, each call takes under half a second. `Table.compose` takes a tenth of
 a second for 32,000 small passes, so use it for a long list, and not `then` in a loop.
+
+Writing and `Table.parse_passes` take time in step with the text's length, apart from sorting each
+pass's rules. `Table.parse` then composes the passes.
 
 Expansions can make composing cost more:
 - A table holds each replacement in full, so passes that expand one another's output multiply their
@@ -88,6 +147,14 @@ These hold for every table and every text. proved.stet states most of them about
   overlap, and cover only characters that change. No pass that does so is shorter, and equal tables
   list the same rules. A replacement by nothing is listed as a deletion, and one character that
   becomes one character as a shift.
+- A written table reads back as one pass that's equal to it, and equal tables are written
+  identically. The text is its `rules()` as they print, one to a line, and then `end`. Without its
+  last LF it reads the same, and every shorter beginning of it is refused.
+- Given what each line was read as, an accepted text has the passes that its rules would make in
+  code, and each line's rule is obeyed in its pass. `Table.parse` gives the same text as those
+  passes run in order. The only lines that are passed over are blank ones and comments.
+- Given the same, a text is refused exactly when it has one of the five problems. The one reported
+  is really on the lines that it names, and is the first in the order above.
 - Every call on a Table ends, and none panics, as long as memory lasts.
 - The loops that walk through the characters, to compose, compare, find sources and check stability,
   go a range at a time. The number of their turns is limited by the size of the table's `rules()`,
@@ -101,13 +168,18 @@ These hold for every table and every text. proved.stet states most of them about
 - The limits on turns are the `decreases` lines of those loops. They don't cover the work inside a
   turn, how often `Table.compose` calls `then`, or a loop that's added later.
 - Nothing says which conflict is reported when a pass has several.
+- What a line is read as is proved only for blank lines, comments, and lines as `to_text` writes
+  them. The rest of the format is only tested.
 
 ## What's only tested
 - That a whole call costs no more for wide ranges. test/wide_ranges.stet times each kind of call on
   them, and fails if one takes over a fiftieth of the time needed to visit every character.
 - That a call doesn't take the square of its input's size, apart from the cases under "Size and
   speed". test/growth.stet times each kind of call as the rules, the passes or a replacement grow.
-- How ranges, rules and problems are printed.
+- Which other lines are readable, and what they mean: `then`, quotes, other spellings of a code,
+  spacing, and a comment after a rule. So are CRLF and the byte order mark. tests/texts.tests
+  compares them with a second reader, on every slip of one character from a list, in sample lines.
+- How problems are printed.
 
 The tests also compare the calls with a model that works a character at a time, and run the package
 at full size. That run checks its answers and prints its times, so the speeds under "Size and speed"
