@@ -1,10 +1,10 @@
 # Notes
 
 ## Open questions about the spec
-- **Is a CR without an LF allowed in a comment?** We take it that it is, since only LF and CRLF end
-  a line. So in `# note<CR>delete 'a'` the rule is part of the comment, though some editors show it
-  on a line of its own. The alternative is to refuse that line. Anywhere else such a CR is
-  unreadable, even as the text's last character.
+- **How should a replacement with a double quote in it be written?** It's printable ASCII, which
+  is meant to go in quotes. But quotes have no escapes, so `"a"b"` would be unreadable, and `"a"#b"`
+  would silently read as just `a`. We keep rule 8, and write such a replacement wholly in brackets,
+  also when its rule is printed by itself. The alternative is an escape, which would change reading.
 
 ## Rules that must always hold
 1. A pass does to each character what I declared, and leaves every other character alone.
@@ -25,6 +25,8 @@
     the lines named are really at fault.
 11. Writing, and reading the list of passes, take time in step with the text's length, however wide
     the ranges or long the lines.
+12. A written table lists the table's rules in order, and holds nothing but printable ASCII and LFs.
+13. A text with a CR that isn't directly followed by an LF is never accepted.
 
 ## Other rules
 - A shift pairs the nth character of its range with the nth character from its target, and the
