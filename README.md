@@ -101,8 +101,8 @@ A line is blank, or one of these, with its keywords in lower case:
 - Quotes have no escapes, and hold no CR or LF. A quoted TEXT holds no double quote.
 - Spaces or tabs separate words, and are also allowed at either end of a line and just inside
   brackets. Outside quotes, `#` begins a comment that runs to the line's end.
-- Lines end in LF or CRLF, and the last needs neither. A byte order mark at the very start is
-  ignored.
+- Lines end in LF or CRLF, and the last needs neither. A CR that isn't directly followed by an LF
+  makes its line unreadable, even in a comment. A byte order mark at the very start is ignored.
 
 A text is refused with a `TextProblem`, which prints as a sentence. Its lines count from 1,
 including blank ones and comments. The first of these that applies is reported:

@@ -19,10 +19,15 @@ pub fn Line.parse(text: Str) -> Line {
 
   claim if text == "end" { result is :end }
   claim if result is :end { text.contains("end") }
+  claim if text.has('\r') { result is :unreadable }
 
   // Nothing is passed over but blanks and a comment.
   claim (result is :blank)
-    == (text.bytes.first_where(byte => byte is not ' ' | '\t') is none | some('#'))
+    == (not text.has('\r')
+      and text.bytes.first_where(byte => byte is not ' ' | '\t') is none | some('#'))
+
+  // Some editors show what follows a CR as a line of its own, so not even a comment may hold one.
+  if text.has('\r') { return :unreadable }
 
   var rest = text.trim_start_chars(blanks)
   line = read_line(edit rest) else return :unreadable
@@ -99,7 +104,7 @@ fn read_char(edit rest: Str) -> Char? {
 
   if not accept(edit rest, "'") { return read_code(edit rest) }
   char = try rest.next_char()
-  if char != '\r' and accept(edit rest, "'") { char } else { none }
+  if accept(edit rest, "'") { char } else { none }
 }
 
 fn read_code(edit rest: Str) -> Char? {
@@ -125,7 +130,7 @@ fn read_text(edit rest: Str) -> Text? {
   if not accept(edit rest, "\"") { return none }
   (quoted, after) = rest.cut('"')
   rest = try after
-  if quoted.has('\r') { none } else { quoted }
+  quoted
 }
 
 // Reads from just after an opening bracket to just after the closing one.

@@ -4,7 +4,7 @@ test "each kind of line is read" {
   expect Line.parse("delete U+0000..U+001f") == :rule(Rule.delete('\0', '\u{1f}'))
   expect Line.parse("then") == :then
   expect Line.parse("end") == :end
-  expect Line.parse(each("", " \t", "#", " # delete 'a'", "# note\rdelete 'a'")) == :blank
+  expect Line.parse(each("", " \t", "#", " # delete 'a'")) == :blank
 }
 
 test "blanks and a comment may surround a line" {
@@ -48,6 +48,8 @@ test "a line that's nearly right is unreadable" {
     "delete\u{a0}'a'",
     "delete 'a'\u{c}",
     "delete 'a'\r",
+    "delete 'a' # note\r",
+    "# note\rdelete 'a'",
     "shift 'a'",
     "shift 'a'to 'b'",
     "shift 'a' to'b'",

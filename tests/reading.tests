@@ -58,7 +58,7 @@ test "a pass may be empty" {
 }
 
 test "end is required" {
-  text = each("", "\u{feff}", "delete 'a'\n# end\n", "# note\rend\r")
+  text = each("", "\u{feff}", "delete 'a'\n# end\n")
   expect Table.parse(text) fails :missing_end
 }
 
@@ -108,6 +108,33 @@ test "an unreadable line is named, counting blank lines and comments" {
 
 test "only one byte order mark is ignored, and a CR alone ends no line" {
   expect Table.parse(each("\u{feff}\u{feff}end", " \u{feff}end", "end\r")) fails :unreadable(1)
+}
+
+test "a CR without an LF makes its line unreadable, even in a comment" {
+  expect Table.parse("# note\rdelete 'a'\nend\n") fails :unreadable(1)
+  expect Table.parse("delete 'a' # note\r\r\nend\n") fails :unreadable(1)
+  expect Table.parse("end\n# done\r") fails :unreadable(2)
+  expect Table.parse("# note\rend\r") fails :unreadable(1)
+  expect Table.parse("# note\r\ndelete 'a' # why\r\nend\r\n").apply("ab") == "b"
+}
+
+test "a CR without an LF comes before its own line's other problem, and after an earlier line's" {
+  expect Table.parse("delete 'z'..'a' # a\rb\nend") fails :unreadable(1)
+  expect Table.parse("delete 'z'..'a'\n# a\rb\nend") fails :backward_range(1)
+}
+
+test "a CR may be added just before an LF, and nowhere else" {
+  chars = ("\u{feff}" + form_cleanup + "\n# done").char_list().map(char => "{char}")
+  for at in 0..=chars.size {
+    before = chars[..at].join("")
+    after = chars[at..].join("")
+    text = "{before}\r{after}"
+    if after.starts_with("\n") {
+      expect Table.parse(text) == Table.parse(form_cleanup)
+    } else {
+      expect Table.parse(text) fails :unreadable(before.count("\n") + 1)
+    }
+  }
 }
 
 test "a rule or a keyword after end is unreadable" {

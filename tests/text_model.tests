@@ -8,6 +8,7 @@ pub type Statement = nothing | rule(Rule) | keyword(Text)
 
 // Returns none if the line is unreadable.
 pub fn statement_of(line: Str) -> Statement? {
+  if line.char_list().has('\r') { return none }
   match words_of(line.char_list()) {
     [] => :nothing
     ["then"] => :keyword("then")
