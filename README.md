@@ -104,6 +104,22 @@ A line is blank, or one of these, with its keywords in lower case:
 - Lines end in LF or CRLF, and the last needs neither. A CR that isn't directly followed by an LF
   makes its line unreadable, even in a comment. A byte order mark at the very start is ignored.
 
+A written table holds only printable ASCII (U+0020 to U+007E) and LFs. A replacement that's all
+printable ASCII is written in quotes, unless it has a double quote, which quotes can't hold. Any
+other is wholly in brackets, so that nothing invisible or look-alike gets past a reviewer. Ranges and
+the targets of shifts are always codes. A rule that's printed by itself is spelled the same way, with
+`""` for an empty replacement. The form cleanup is written as:
+
+```
+delete U+0000..U+001F
+shift U+0041..U+005A to U+0061
+replace U+00DF with "ss"
+shift U+FF01..U+FF20 to U+0021
+shift U+FF21..U+FF3A to U+0061
+shift U+FF3B..U+FF5E to U+005B
+end
+```
+
 A text is refused with a `TextProblem`, which prints as a sentence. Its lines count from 1,
 including blank ones and comments. The first of these that applies is reported:
 1. `:unreadable(line)`, `:backward_range(line)` or `:shift_too_far(line)`, for the first line in any

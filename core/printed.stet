@@ -30,11 +30,20 @@ pub spec fn printed_range(range: Range) -> [u8] {
   if range.first == range.last { first } else { first + ".." + printed_code(Int(range.last)) }
 }
 
+pub spec fn is_printable(text: [u8]) -> Bool {
+  every byte in text { 0x20 <= byte <= 0x7e }
+}
+
+pub spec fn printed_replacement(text: [u8]) -> [u8] {
+  if is_printable(text) and not text.has('"') { return "\"" + text + "\"" }
+  "[" + printed_codes(utf8_chars(text)) + "]"
+}
+
 pub spec fn printed_rule(rule: Rule) -> [u8] {
   range = printed_range(rule.range)
   match rule.change {
     :shift(to) => "shift " + range + " to " + printed_code(Int(to))
-    :replace(text) => "replace " + range + " with [" + printed_codes(utf8_chars(text)) + "]"
+    :replace(text) => "replace " + range + " with " + printed_replacement(text)
     :delete => "delete " + range
   }
 }

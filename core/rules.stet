@@ -3,7 +3,7 @@
 import ./actions { Action }
 import ./mappings { Mapping, Span }
 import ./passes
-import ./printed { printed_rule }
+import ./printed { printed_replacement, printed_rule }
 import ./ranges { Range, code_of }
 import ./ranks { char_at, char_count, rank, ranks_of, spelling, text_of }
 
@@ -17,10 +17,19 @@ Rule is Shown {
 
     match @change {
       :shift(to) => "shift {@range} to {code_of(to)}"
-      :replace(text) => "replace {@range} with [{text.char_list().map(code_of).join(" ")}]"
+      :replace(text) => "replace {@range} with {quoted_or_coded(text)}"
       :delete => "delete {@range}"
     }
   }
+}
+
+// Only printable ASCII is quoted, so that nothing invisible or look-alike gets past a reviewer.
+// Quotes have no escapes, so a double quote inside them would end the text early when it's read.
+fn quoted_or_coded(text: Str) -> Text {
+  claim result == printed_replacement(text)
+
+  if text.bytes.all(byte => byte is ' '..='~' and byte != '"') { return "\"{text}\"" }
+  "[{text.char_list().map(code_of).join(" ")}]"
 }
 
 // Two rules, by their positions in the pass, and a character that they give different results.

@@ -19,8 +19,20 @@ test "problems are worded for people" {
   expect "{Problem.shift_too_far(3)}" == "rule 3 shifts characters past U+10FFFF"
 }
 
-test "rules are shown by their code points" {
+test "ranges and the targets of shifts are shown by their code points" {
   expect "{Rule.shift('A', 'Z', 'a')}" == "shift U+0041..U+005A to U+0061"
-  expect "{Rule.replace('ß', 'ß', "ss")}" == "replace U+00DF with [U+0073 U+0073]"
   expect "{Rule.delete('\0', '\u{10ffff}')}" == "delete U+0000..U+10FFFF"
+}
+
+test "a replacement of printable ASCII is shown in quotes" {
+  expect "{Rule.replace('ß', 'ß', "ss")}" == `replace U+00DF with "ss"`
+  expect "{Rule.replace('x', 'x', "y")}" == `replace U+0078 with "y"`
+  expect "{Rule.replace('x', 'z', "")}" == `replace U+0078..U+007A with ""`
+  expect "{Rule.replace('x', 'x', ` #'[U+0041]~\`)}" == `replace U+0078 with " #'[U+0041]~\"`
+}
+
+test "any other character, or a double quote, puts the whole replacement in brackets" {
+  char = each('\0', '\t', '\n', '\r', '\u{1f}', '"', '\u{7f}', '\u{80}', '\u{a0}', '\u{441}', '😀')
+  expect "{Rule.replace('x', 'x', "a{char}b")}"
+    == "replace U+0078 with [U+0061 {code_of(char)} U+0062]"
 }

@@ -79,12 +79,16 @@ fn time_round_trip(name: Str, table: Table, line_count: Int, first_line: Str) {
 
 fn time_longest_lines() {
   million = "b".repeat(1_000_000)
+  codes = "U+0062 ".repeat(999_999)
   table = Table.new([Rule.replace('a', 'a', million)])
-  line = "replace U+0061 with [{"U+0062 ".repeat(999_999)}U+0062]"
-  time_round_trip("a replacement by a million characters", table, 2, line)
+  quoted = "replace U+0061 with \"{million}\""
+  time_round_trip("a replacement by a million characters", table, 2, quoted)
 
-  quoted = "replace 'a' with \"{million}\"\nend"
-  if timed("read it in quotes", () => Table.parse(quoted)) != table { panic("wrong table") }
+  coded = "replace U+0061 with [{codes}U+0062]\nend\n"
+  if timed("read it in brackets", () => Table.parse(coded)) != table { panic("wrong table") }
+
+  accented = Table.new([Rule.replace('a', 'a', "b".repeat(999_999) + "é")])
+  time_round_trip("one that ends in an accent", accented, 2, "replace U+0061 with [{codes}U+00E9]")
 }
 
 fn main() {

@@ -27,7 +27,7 @@ test "a text reads as the table that its passes compose to" {
   expect table.to_text() == """
     delete U+0000..U+001F
     shift U+0041..U+005A to U+0061
-    replace U+00DF with [U+0073 U+0073]
+    replace U+00DF with "ss"
     shift U+FF01..U+FF20 to U+0021
     shift U+FF21..U+FF3A to U+0061
     shift U+FF3B..U+FF5E to U+005B

@@ -12,11 +12,76 @@ test "a table is written as its listed rules, and then end" {
   expect table.to_text() == """
     delete U+0000..U+001F
     shift U+0041..U+005A to U+0061
-    replace U+00DF with [U+0073 U+0073]
+    replace U+00DF with "ss"
     replace U+1F600..U+10FFFF with [U+000A]
     end
 
     """
+}
+
+test "a plain replacement is written in quotes, and ranges and shifts in codes" {
+  text = "shift 'A'..'Z' to 'a'\nreplace 'ß' with \"ss\"\ndelete U+0000..U+001F\nend"
+  expect Table.parse(text).to_text() == """
+    delete U+0000..U+001F
+    shift U+0041..U+005A to U+0061
+    replace U+00DF with "ss"
+    end
+
+    """
+}
+
+test "a replacement is quoted however it was read or composed" {
+  text = "replace U+FB03 with [U+0066 U+0066 U+0069]\nreplace '™' with \"(TM)\"\n"
+    + "replace '…' with \"...\"\nthen\nshift 'A'..'Z' to 'a'\nend"
+  expect Table.parse(text).to_text() == """
+    shift U+0041..U+005A to U+0061
+    replace U+2026 with "..."
+    replace U+2122 with "(tm)"
+    replace U+FB03 with "ffi"
+    end
+
+    """
+}
+
+test "spaces are quoted, and deletions and shifts are still written as those" {
+  text = "replace U+2000..U+200A with [U+0020]\nreplace U+3000 with \" \"\n"
+    + "replace '≈' with [U+007E U+007E]\nreplace '&' with \" and \"\nreplace U+00AD with \"\"\nend"
+  expect Table.parse(text).to_text() == """
+    replace U+0026 with " and "
+    delete U+00AD
+    replace U+2000..U+200A with " "
+    replace U+2248 with "~~"
+    shift U+3000 to U+0020
+    end
+
+    """
+}
+
+test "a replacement with an invisible or look-alike character is written wholly in brackets" {
+  text = "replace '½' with \"1\u{2044}2\"\nreplace 'a' with [U+001F U+0020]\n"
+    + "replace 'b' with [U+007E U+007F]\nend"
+  expect Table.parse(text).to_text() == """
+    replace U+0061 with [U+001F U+0020]
+    replace U+0062 with [U+007E U+007F]
+    replace U+00BD with [U+0031 U+2044 U+0032]
+    end
+
+    """
+}
+
+// In quotes, this one would read back as just "a" and a comment.
+test "a replacement with a double quote is written in brackets" {
+  table = Table.new([Rule.replace('x', 'x', `a"#b`)])
+  expect table.to_text() == "replace U+0078 with [U+0061 U+0022 U+0023 U+0062]\nend\n"
+}
+
+test "a replacement that looks like the format reads back, and is refused if cut short" {
+  parts = [`"`, "'", "#", " ", `\`, "[", "]", "U+0041", "end", "then", "\n", "\r"]
+  table = Table.new([Rule.replace('x', 'y', "{each(parts)}{each(parts)}{each(parts)}")])
+  text = table.to_text()
+  expect text.bytes.all(byte => byte is ' '..='~' | '\n')
+  expect Table.parse_passes(text) == [table]
+  for size in 0..text.size - 1 { expect Table.parse(text.first_bytes(size)) fails }
 }
 
 test "the table that changes nothing is written as just end" {
