@@ -219,7 +219,6 @@ pub fn a_text_that_was_cut_short_is_no_other_table(table: Table, cut: Str) -> Bo
   if cut.size >= whole.size - 1 { return reads_as(cut, table) }
 
   proof round_trip.a_cut_text_has_no_end(cut, table.rules())
-  proof round_trip.no_line_has_end(cut)
   _ = Table.parse(cut) catch _ { return true }
   false
 }

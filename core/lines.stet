@@ -1,7 +1,7 @@
 // Reads one line of a text of passes. Each `read_` function takes its part from the front of
 // `rest`, or returns none if that part isn't there, and then the whole line is unreadable.
 
-import ./printed { printed_code, printed_codes, printed_range, printed_rule }
+import ./printed { printed_code, printed_codes, printed_range, printed_replacement, printed_rule }
 import ./ranges { Range }
 import ./rules { Rule }
 
@@ -15,10 +15,12 @@ const hex_digits = ascii_set("0123456789ABCDEFabcdef")
 pub fn Line.parse(text: Str) -> Line {
   claim every rule: Rule {
     if text == printed_rule(rule) { result == :rule(rule) }
+  } by {
+    printed.rule_is_printable(rule)
   }
 
   claim if text == "end" { result is :end }
-  claim if result is :end { text.contains("end") }
+  claim if result is :end { text.trim_start_chars(blanks).starts_with("end") }
   claim if text.has('\r') { result is :unreadable }
 
   // Nothing is passed over but blanks and a comment.
@@ -123,7 +125,7 @@ fn read_code(edit rest: Str) -> Char? {
 
 fn read_text(edit rest: Str) -> Text? {
   claim every text: Text {
-    if old rest == "[" + printed_codes(utf8_chars(text)) + "]" { result == text and rest == "" }
+    if old rest == printed_replacement(text) { result == text and rest == "" }
   }
 
   if accept(edit rest, "[") { return read_codes(edit rest) }

@@ -85,3 +85,5 @@ pub proof fn first_code_is_printed_first(codes: [Int]) {
 
   if codes.size > 1 { first_code_is_printed_first(codes[..codes.size - 1]) }
 }
+
+pub proof fn rule_is_printable(rule: Rule) { claim is_printable(printed_rule(rule)) }

@@ -1,7 +1,7 @@
 // Why a written table reads back, and why one that was cut short doesn't. Only the proofs use this.
 
 import ./lines { Line }
-import ./printed { printed_codes, printed_lines, printed_rule }
+import ./printed { is_printable, printed_lines, printed_rule, rule_is_printable }
 import ./reading { lines_of, pass_at, pass_count, rules_in }
 import ./rules { Rule }
 
@@ -24,7 +24,7 @@ pub proof fn written_text_has_a_line_for_each_rule(text: Str, rules: [Rule]) {
   lines_are_split_as_printed(rules, "end\n")
   lines_are_split_as_printed(rules, "end")
   prove text.bytes.line_list() == rules.map(printed_rule) + ["end"]
-  if rules.size > 0 { rule_is_plain(rules[0]) }
+  if rules.size > 0 { rule_is_printable(rules[0]) }
 }
 
 pub proof fn a_listing_is_one_pass(lines: [Line], rules: [Rule]) {
@@ -48,41 +48,51 @@ proof fn lines_are_split_as_printed(rules: [Rule], tail: [u8]) {
 
   if rules.last() is some(last) {
     lines_are_split_as_printed(rules[..rules.size - 1], printed_rule(last) + "\n" + tail)
-    rule_is_plain(last)
+    rule_is_printable(last)
     first_line_is_split_off(printed_rule(last), tail)
   }
 }
 
 proof fn first_line_is_split_off(line: [u8], tail: [u8]) {
-  require is_plain(line)
+  require is_printable(line)
   claim (line + "\n" + tail).line_list() == [line] + tail.line_list()
 }
 
-// The only "n" of a written text is the one in its last line.
-pub proof fn a_cut_text_has_no_end(text: [u8], rules: [Rule]) {
-  require text.is_prefix_of(printed_lines(rules) + "en")
-  claim not text.contains("end")
+// A quoted replacement may hold "end", so this goes by how each line starts.
+pub proof fn a_cut_text_has_no_end(text: Str, rules: [Rule]) {
+  require text.bytes.is_prefix_of(printed_lines(rules) + "en")
+  claim every line in text.lines() { cannot_be_end(line) }
 
-  rules_have_no_n(rules)
+  printed_lines_start_like_rules(rules)
+  no_line_is_end(text)
 }
 
-proof fn rules_have_no_n(rules: [Rule]) {
-  claim not printed_lines(rules).has('n')
+spec fn starts_line(text: [u8], at: Int) -> Bool { at == 0 or text.get(at - 1) is some('\n') }
+
+spec fn starts_like_rule(text: [u8]) -> Bool { text.first() is some('s' | 'r' | 'd') }
+
+spec fn cannot_be_end(text: [u8]) -> Bool { starts_like_rule(text) or text.size < "end".size }
+
+proof fn printed_lines_start_like_rules(rules: [Rule]) {
+  spec text = printed_lines(rules)
+  claim starts_line(text, text.size)
+  claim every at in 0..text.size {
+    if starts_line(text, at) { starts_like_rule(text[at..]) }
+  }
 
   if rules.last() is some(last) {
-    rules_have_no_n(rules[..rules.size - 1])
-    rule_is_plain(last)
+    printed_lines_start_like_rules(rules[..rules.size - 1])
+    rule_is_printable(last)
   }
 }
 
-pub proof fn no_line_has_end(text: Str) {
-  require not text.contains("end")
-  claim every line in text.lines() { not line.contains("end") }
-}
+proof fn no_line_is_end(text: [u8]) {
+  require every at in 0..text.size {
+    if starts_line(text, at) { cannot_be_end(text[at..]) }
+  }
 
-// Says whether the text is printable ASCII, and has no "n".
-spec fn is_plain(text: [u8]) -> Bool {
-  every byte in text { ' ' <= byte <= '~' and byte != 'n' }
-}
+  claim every line in text.line_list() { cannot_be_end(line) }
 
-proof fn rule_is_plain(rule: Rule) { claim is_plain(printed_rule(rule)) }
+  end = text.find_or_end('\n')
+  if end < text.size { no_line_is_end(text[end + 1..]) }
+}
