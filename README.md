@@ -106,9 +106,9 @@ A line is blank, or one of these, with its keywords in lower case:
 
 A written table holds only printable ASCII (U+0020 to U+007E) and LFs. A replacement that's all
 printable ASCII is written in quotes, unless it has a double quote, which quotes can't hold. Any
-other is wholly in brackets, so that nothing invisible or look-alike gets past a reviewer. Ranges and
-the targets of shifts are always codes. A rule that's printed by itself is spelled the same way, with
-`""` for an empty replacement. The form cleanup is written as:
+other is wholly in brackets, so that nothing invisible or look-alike gets past a reviewer. Ranges
+and the targets of shifts are always codes. A rule that's printed by itself is spelled the same way,
+with `""` for an empty replacement. The form cleanup is written as:
 
 ```
 delete U+0000..U+001F
@@ -166,6 +166,9 @@ These hold for every table and every text. proved.stet states most of them about
 - A written table reads back as one pass that's equal to it, and equal tables are written
   identically. The text is its `rules()` as they print, one to a line, and then `end`. Without its
   last LF it reads the same, and every shorter beginning of it is refused.
+- A written table holds nothing but printable ASCII and LFs. A rule prints its replacement in quotes
+  exactly when that's all printable ASCII with no double quote, and otherwise wholly in codes.
+- A text with a CR that isn't directly followed by an LF is never accepted.
 - Given what each line was read as, an accepted text has the passes that its rules would make in
   code, and each line's rule is obeyed in its pass. `Table.parse` gives the same text as those
   passes run in order. The only lines that are passed over are blank ones and comments.
@@ -184,17 +187,18 @@ These hold for every table and every text. proved.stet states most of them about
 - The limits on turns are the `decreases` lines of those loops. They don't cover the work inside a
   turn, how often `Table.compose` calls `then`, or a loop that's added later.
 - Nothing says which conflict is reported when a pass has several.
-- What a line is read as is proved only for blank lines, comments, and lines as `to_text` writes
-  them. The rest of the format is only tested.
+- What a line is read as is proved only for blank lines, comments, lines with a CR that no LF
+  follows, and lines as `to_text` writes them. The rest of the format is only tested.
 
 ## What's only tested
 - That a whole call costs no more for wide ranges. test/wide_ranges.stet times each kind of call on
   them, and fails if one takes over a fiftieth of the time needed to visit every character.
 - That a call doesn't take the square of its input's size, apart from the cases under "Size and
   speed". test/growth.stet times each kind of call as the rules, the passes or a replacement grow.
-- Which other lines are readable, and what they mean: `then`, quotes, other spellings of a code,
-  spacing, and a comment after a rule. So are CRLF and the byte order mark. tests/texts.tests
-  compares them with a second reader, on every slip of one character from a list, in sample lines.
+- Which other lines are readable, and what they mean: `then`, apostrophes, other spellings of a code
+  or a replacement, spacing, and a comment after a rule. That includes printable ASCII in brackets,
+  as earlier versions saved it. So are CRLF and the byte order mark. tests/texts.tests compares them
+  with a second reader, on every slip of one character from a list, in sample lines.
 - How problems are printed.
 
 The tests also compare the calls with a model that works a character at a time, and run the package

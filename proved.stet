@@ -2,6 +2,7 @@
 // its proofs, and users can't import it.
 
 import ./charmap { Range, Rule, Table, output_in_order }
+import ./core/printed
 import ./core/ranks {
   char_count, rank, spelling, spelling_has_ranks, spelling_of_one, spelling_tells_texts_apart,
 }
@@ -223,12 +224,31 @@ pub fn a_text_that_was_cut_short_is_no_other_table(table: Table, cut: Str) -> Bo
   false
 }
 
+pub fn a_written_table_is_printable_ascii_and_lfs(table: Table) -> Bool {
+  claim result
+
+  proof printed.lines_are_printable(table.rules())
+  table.to_text().bytes.all(byte => byte is ' '..='~' | '\n')
+}
+
 pub fn equal_tables_are_written_identically(a: Table, b: Table) -> Bool {
   claim result
 
   if a != b { return true }
   proof a.has_one_form(b)
   a.to_text() == b.to_text()
+}
+
+pub fn a_cr_without_an_lf_is_never_accepted(text: Str, at: Size) -> Bool {
+  require text.get(at) is some('\r') and text.get(at + 1) is not some('\n')
+  claim result
+
+  proof reading.a_lone_cr_stays_in_its_line(text, at)
+  _ = Table.parse_passes(text) catch _ {
+    _ = Table.parse(text) catch _ { return true }
+  }
+
+  false
 }
 
 // Each pass of an accepted text would be accepted in code too, and make an equal table.

@@ -87,3 +87,12 @@ pub proof fn first_code_is_printed_first(codes: [Int]) {
 }
 
 pub proof fn rule_is_printable(rule: Rule) { claim is_printable(printed_rule(rule)) }
+
+pub proof fn lines_are_printable(rules: [Rule]) {
+  claim every byte in printed_lines(rules) { byte is ' '..='~' | '\n' }
+
+  if rules.last() is some(last) {
+    lines_are_printable(rules[..rules.size - 1])
+    rule_is_printable(last)
+  }
+}

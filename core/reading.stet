@@ -222,3 +222,11 @@ pub proof fn passes_hold_only_their_lines(lines: [Line], pass: Int) {
 
   if lines.size > 0 { passes_hold_only_their_lines(lines[..lines.size - 1], pass) }
 }
+
+pub proof fn a_lone_cr_stays_in_its_line(text: [u8], at: Int) {
+  require text.get(at) is some('\r') and text.get(at + 1) is not some('\n')
+  claim any line in text.line_list() { line.has('\r') }
+
+  end = text.find_or_end('\n')
+  if end < at { a_lone_cr_stays_in_its_line(text[end + 1..], at - (end + 1)) }
+}
