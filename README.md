@@ -188,17 +188,18 @@ These hold for every table and every text. proved.stet states most of them about
   turn, how often `Table.compose` calls `then`, or a loop that's added later.
 - Nothing says which conflict is reported when a pass has several.
 - What a line is read as is proved only for blank lines, comments, lines with a CR that no LF
-  follows, and lines as `to_text` writes them. The rest of the format is only tested.
+  follows, and lines as `to_text` writes them, or as earlier versions did, with every replacement in
+  brackets. The rest of the format is only tested.
 
 ## What's only tested
 - That a whole call costs no more for wide ranges. test/wide_ranges.stet times each kind of call on
   them, and fails if one takes over a fiftieth of the time needed to visit every character.
 - That a call doesn't take the square of its input's size, apart from the cases under "Size and
   speed". test/growth.stet times each kind of call as the rules, the passes or a replacement grow.
-- Which other lines are readable, and what they mean: `then`, apostrophes, other spellings of a code
-  or a replacement, spacing, and a comment after a rule. That includes printable ASCII in brackets,
-  as earlier versions saved it. So are CRLF and the byte order mark. tests/texts.tests compares them
-  with a second reader, on every slip of one character from a list, in sample lines.
+- Which other lines are readable, and what they mean: `then`, apostrophes, quotes around anything
+  but printable ASCII, other spellings of a code, spacing, and a comment after a rule. So are CRLF
+  and the byte order mark. tests/texts.tests compares them with a second reader, on every slip of
+  one character from a list, in sample lines.
 - How problems are printed.
 
 The tests also compare the calls with a model that works a character at a time, and run the package

@@ -1,7 +1,9 @@
 // Reads one line of a text of passes. Each `read_` function takes its part from the front of
 // `rest`, or returns none if that part isn't there, and then the whole line is unreadable.
 
-import ./printed { printed_code, printed_codes, printed_range, printed_replacement, printed_rule }
+import ./printed {
+  in_brackets, printed_code, printed_codes, printed_range, printed_replacement, spells,
+}
 import ./ranges { Range }
 import ./rules { Rule }
 
@@ -14,9 +16,9 @@ const hex_digits = ascii_set("0123456789ABCDEFabcdef")
 // The text has no line ending. Its rule may still be backward, or shift too far.
 pub fn Line.parse(text: Str) -> Line {
   claim every rule: Rule {
-    if text == printed_rule(rule) { result == :rule(rule) }
+    if spells(text, rule) { result == :rule(rule) }
   } by {
-    printed.rule_is_printable(rule)
+    printed.spellings_are_printable(text, rule)
   }
 
   claim if text == "end" { result is :end }
@@ -39,7 +41,7 @@ pub fn Line.parse(text: Str) -> Line {
 
 fn read_line(edit rest: Str) -> Line? {
   claim every rule: Rule {
-    if old rest == printed_rule(rule) { result == some(:rule(rule)) and rest == "" }
+    if spells(old rest, rule) { result == some(:rule(rule)) and rest == "" }
   }
 
   claim if old rest == "end" { result is some(:end) and rest == "" }
@@ -57,7 +59,7 @@ fn read_line(edit rest: Str) -> Line? {
 
 fn read_shift(edit rest: Str) -> Rule? {
   claim every rule: Rule {
-    if "shift" + old rest == printed_rule(rule) { result == rule and rest == "" }
+    if spells("shift" + old rest, rule) { result == rule and rest == "" }
   }
 
   range = try read_range(edit rest)
@@ -67,7 +69,7 @@ fn read_shift(edit rest: Str) -> Rule? {
 
 fn read_replace(edit rest: Str) -> Rule? {
   claim every rule: Rule {
-    if "replace" + old rest == printed_rule(rule) { result == rule and rest == "" }
+    if spells("replace" + old rest, rule) { result == rule and rest == "" }
   }
 
   range = try read_range(edit rest)
@@ -77,7 +79,7 @@ fn read_replace(edit rest: Str) -> Rule? {
 
 fn read_delete(edit rest: Str) -> Rule? {
   claim every rule: Rule {
-    if "delete" + old rest == printed_rule(rule) { result == rule and rest == "" }
+    if spells("delete" + old rest, rule) { result == rule and rest == "" }
   }
 
   Rule { range: try read_range(edit rest), change: :delete }
@@ -125,7 +127,9 @@ fn read_code(edit rest: Str) -> Char? {
 
 fn read_text(edit rest: Str) -> Text? {
   claim every text: Text {
-    if old rest == printed_replacement(text) { result == text and rest == "" }
+    if old rest == printed_replacement(text) or old rest == in_brackets(text) {
+      result == text and rest == ""
+    }
   }
 
   if accept(edit rest, "[") { return read_codes(edit rest) }

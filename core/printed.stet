@@ -34,9 +34,10 @@ pub spec fn is_printable(text: [u8]) -> Bool {
   every byte in text { 0x20 <= byte <= 0x7e }
 }
 
+pub spec fn in_brackets(text: [u8]) -> [u8] { "[" + printed_codes(utf8_chars(text)) + "]" }
+
 pub spec fn printed_replacement(text: [u8]) -> [u8] {
-  if is_printable(text) and not text.has('"') { return "\"" + text + "\"" }
-  "[" + printed_codes(utf8_chars(text)) + "]"
+  if is_printable(text) and not text.has('"') { "\"" + text + "\"" } else { in_brackets(text) }
 }
 
 pub spec fn printed_rule(rule: Rule) -> [u8] {
@@ -46,6 +47,14 @@ pub spec fn printed_rule(rule: Rule) -> [u8] {
     :replace(text) => "replace " + range + " with " + printed_replacement(text)
     :delete => "delete " + range
   }
+}
+
+// Says whether the line is the rule as it prints, or as earlier versions saved it, which put every
+// replacement in brackets.
+pub spec fn spells(line: [u8], rule: Rule) -> Bool {
+  line == printed_rule(rule)
+    or (rule.change is :replace(text)
+      and line == "replace " + printed_range(rule.range) + " with " + in_brackets(text))
 }
 
 pub spec fn printed_lines(rules: [Rule]) -> [u8] {
@@ -95,4 +104,8 @@ pub proof fn lines_are_printable(rules: [Rule]) {
     lines_are_printable(rules[..rules.size - 1])
     rule_is_printable(last)
   }
+}
+
+pub proof fn spellings_are_printable(line: [u8], rule: Rule) {
+  claim if spells(line, rule) { is_printable(line) }
 }

@@ -36,6 +36,12 @@ test "a text reads as the table that its passes compose to" {
     """
 }
 
+test "a table that was saved with every replacement in brackets still reads" {
+  saved = "replace U+00DF with [U+0073 U+0073]\nreplace U+FB03 with [U+0066 U+0066 U+0069]\nend\n"
+  expect Table.parse(saved)
+    == Table.new([Rule.replace('ß', 'ß', "ss"), Rule.replace('ﬃ', 'ﬃ', "ffi")])
+}
+
 test "a text that lost more than its last LF is refused" {
   table = Table.parse(form_cleanup)
   for text in [form_cleanup, table.to_text()] {
