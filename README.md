@@ -145,61 +145,70 @@ Expansions can make composing cost more:
   characters take 3 seconds.
 
 ## What's proved
-These hold for every table and every text. proved.stet states most of them about the text that
-`apply` returns.
+These hold for every table and every text. proved.stet states most of them.
+
+Passes and tables:
 - A pass does to each character what its rules say, and leaves the others alone. A text's output is
   its characters' results, joined. The order of the rules changes neither the table nor whether the
   pass is accepted.
-- A pass is refused exactly when it has one of the three problems, and the one reported is real.
-  It's the first rule that's backward or shifts too far, and a conflict only if there's no such
-  rule.
+- A pass is refused exactly when it has a backward range, a shift that goes too far or a conflict.
+  The problem reported is real. It's the first rule that's backward or shifts too far, and a
+  conflict only if there's no such rule.
 - A composed table gives exactly the same text as its passes run in order.
 - A stable table never changes its own output. An unstable table's character is the first whose
   output changes when the table is applied again.
-- `differences`, `sources_of` and `sources_containing` return exactly the characters described
-  above, in ranges that are in order and don't touch. Tables are equal exactly when they have no
-  differences, and then they give the same text.
-- A table's `rules()` are accepted as a pass, and make an equal table. They are in order, don't
-  overlap, and cover only characters that change. No pass that does so is shorter, and equal tables
-  list the same rules. A replacement by nothing is listed as a deletion, and one character that
-  becomes one character as a shift.
-- A written table reads back as one pass that's equal to it, and equal tables are written
-  identically. The text is its `rules()` as they print, one to a line, and then `end`. Without its
-  last LF it reads the same, and every shorter beginning of it is refused.
-- A written table holds nothing but printable ASCII and LFs. A rule prints its replacement in quotes
-  exactly when that's all printable ASCII with no double quote, and otherwise wholly in codes.
+- `differences`, `sources_of` and `sources_containing` miss no character and list no wrong one.
+  Their ranges are in order and don't touch.
+- Tables are equal exactly when they have no differences, and then they give the same text.
+- A table's `rules()` make an equal table. They are in order, don't overlap, and are the fewest that
+  cover just the characters that change. Equal tables list the same rules. A replacement by nothing
+  is listed as a deletion, and one character that becomes one character as a shift.
+
+Writing:
+- A written table is its `rules()` as they print, one to a line, and then `end`. It holds nothing
+  but printable ASCII and LFs, and equal tables are written identically.
+- A replacement is printed in quotes exactly when it's all printable ASCII with no double quote.
+  Any other is wholly in codes.
+- A written table reads back as one pass that's equal to it, even without its last LF. If it's cut
+  any shorter, it's refused.
+
+Reading:
 - A text with a CR that isn't directly followed by an LF is never accepted.
-- Given what each line was read as, an accepted text has the passes that its rules would make in
-  code, and each line's rule is obeyed in its pass. `Table.parse` gives the same text as those
-  passes run in order. The only lines that are passed over are blank ones and comments.
-- Given the same, a text is refused exactly when it has one of the five problems. The one reported
-  is really on the lines that it names, and is the first in the order above.
-- Every call on a Table ends, and none panics, as long as memory lasts.
-- The loops that walk through the characters, to compose, compare, find sources and check stability,
-  go a range at a time. The number of their turns is limited by the size of the table's `rules()`,
-  however wide the ranges are. That list can be longer than the pass that was declared. With n
-  rules in it, `stability` and `sources_containing` take at most 2n + 2 turns. With n and m,
-  `differences` and `==` take at most 6(n + m) + 8, and `then` (2n + 1)(2m + 1). `sources_of` uses
-  the same loop as `differences`. Adding a range to a table takes at most three turns.
+- `Table.parse` gives the same output as the passes from `Table.parse_passes` run in order.
+- The next three rules are proved only from the point where the lines have been read. Splitting a
+  text into lines, numbering them and reading each one is only tested, unless `to_text` wrote it.
+  - Each pass of an accepted text does what its rules would do in code. No rule is skipped.
+  - A text is refused exactly when it has one of the five problems under "Passes as text".
+  - The problem reported is really on the lines that it names, and comes first in the order given
+    there.
+
+Running:
+- Every call on a Table ends, and none panics, as long as memory lasts. Even a short text of passes
+  that expand one another can use up the memory in `Table.parse` (see "Size and speed").
+- Composing two tables, comparing, finding sources and checking stability go a range at a time,
+  however wide the ranges are. If the tables' `rules()` have n and m rules, `stability` and
+  `sources_containing` take at most 2n + 2 steps, `differences` and `==` at most 6(n + m) + 8, and
+  `then` at most (2n + 1)(2m + 1). `sources_of` compares the table with one of at most two rules.
+  Note that `rules()` can be longer than the pass that was declared.
 
 ### Where the proofs stop
 - They trust the standard library's own code.
-- The limits on turns are the `decreases` lines of those loops. They don't cover the work inside a
-  turn, how often `Table.compose` calls `then`, or a loop that's added later.
+- A step is one turn of a call's main loop, and its limit is that loop's `decreases` line. The
+  limits don't cover the work inside a step, such as copying a long replacement, or how often
+  `Table.compose` calls `then`.
 - Nothing says which conflict is reported when a pass has several.
-- What a line is read as is proved only for blank lines, comments, lines with a CR that no LF
-  follows, and lines as `to_text` writes them, or as earlier versions did, with every replacement in
-  brackets. The rest of the format is only tested.
 
 ## What's only tested
 - That a whole call costs no more for wide ranges. test/wide_ranges.stet times each kind of call on
   them, and fails if one takes over a fiftieth of the time needed to visit every character.
 - That a call doesn't take the square of its input's size, apart from the cases under "Size and
   speed". test/growth.stet times each kind of call as the rules, the passes or a replacement grow.
-- Which other lines are readable, and what they mean: `then`, apostrophes, quotes around anything
-  but printable ASCII, other spellings of a code, spacing, and a comment after a rule. So are CRLF
-  and the byte order mark. tests/texts.tests compares them with a second reader, on every slip of
-  one character from a list, in sample lines.
+- Reading the lines of a text that was written by hand, or saved by an earlier version with every
+  replacement in brackets. That includes `then`, apostrophes, quotes, other spellings of a code,
+  spacing, comments, CRLF, the byte order mark and line numbers. tests/texts.tests compares this
+  with a second reader, on sample lines with one character added, changed or lost. For a single
+  line, two things are proved: it counts as blank only if it's blank or a comment, and a rule that
+  an earlier version saved reads as the same rule.
 - How problems are printed.
 
 The tests also compare the calls with a model that works a character at a time, and run the package
