@@ -2,6 +2,7 @@
 // input. README.md lists the expansions that do cost more, under "Size and speed".
 
 import charmap { Rule, Table }
+import ./inputs { tables_of, text_of }
 
 // An input that's this many times as large takes about as many times as long, or a little more.
 // Work that grows with its square takes a thousand times as long, so a busy machine has room.
@@ -59,13 +60,6 @@ fn timed<E>(call: Str, is_right: fn() -> Bool fails E) -> Timing fails E {
   }
 
   Timing { call, time: best }
-}
-
-fn tables_of(passes: [List<Rule>]) -> List<Table> { passes.map(pass => Table.new(pass)) }
-
-// Writes the passes as they were declared, with their overlaps.
-fn text_of(passes: [List<Rule>]) -> Text {
-  passes.map(pass => pass.map(rule => "{rule}\n").join("")).join("then\n") + "end\n"
 }
 
 fn time_each_call(shape: Shape, size: Int) -> List<Timing> {
