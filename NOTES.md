@@ -27,6 +27,8 @@
     the ranges or long the lines.
 12. A written table lists the table's rules in order, and holds nothing but printable ASCII and LFs.
 13. A text with a CR that isn't directly followed by an LF is never accepted.
+14. Composing a list, in code or from a text, never costs far more time or memory than adding its
+    passes one at a time, first to last.
 
 ## Other rules
 - A shift pairs the nth character of its range with the nth character from its target, and the

@@ -140,7 +140,6 @@ pass's rules. `Table.parse` then composes the passes.
 Expansions can make composing cost more:
 - A table holds each replacement in full, so passes that expand one another's output multiply their
   lengths. That text may be built even if another pass deletes it.
-- Passes that multiply lengths are added one at a time, so thousands of them take seconds.
 - A replacement is copied for each rule that leads to it. 100,000 rules that lead to one of 100,000
   characters take 3 seconds.
 
@@ -203,6 +202,8 @@ Running:
   them, and fails if one takes over a fiftieth of the time needed to visit every character.
 - That a call doesn't take the square of its input's size, apart from the cases under "Size and
   speed". test/growth.stet times each kind of call as the rules, the passes or a replacement grow.
+- That `Table.compose` never costs far more than `then` in a loop. test/against_a_loop.stet compares
+  their time and memory on 240 awkward lists, and test/runaways.stet runs some at full size.
 - Reading the lines of a text that was written by hand, or saved by an earlier version with every
   replacement in brackets. That includes `then`, apostrophes, quotes, other spellings of a code,
   spacing, comments, CRLF, the byte order mark and line numbers. tests/texts.tests compares this

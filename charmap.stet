@@ -6,8 +6,9 @@ pub module
 must not panic
 
 import ./core/applying { Shortcuts }
+import ./core/budgets { Budget, OverBudget }
 import ./core/compactness { is_exact_cover }
-import ./core/composing { multiplies_lengths }
+import ./core/composing { work_to_copy }
 import ./core/mappings { Mapping }
 import ./core/printed { printed_lines }
 import ./core/queries
@@ -136,7 +137,26 @@ pub fn Table.then(self, next: Table) -> Table {
     composing.composes_texts(result.mapping, @mapping, next.mapping, spelling(text))
   }
 
-  Table.of(composing.compose(@mapping, next.mapping))
+  var work = Budget.unlimited
+  @then_within(next, edit work) catch _ { panic("there's no limit") }
+}
+
+fn Table.then_within(self, next: Table, edit work: Budget) -> Table fails OverBudget {
+  claim if succeeds {
+    every at in 0..char_count { result.image(at) == next.output(@image(at)) }
+  }
+
+  claim if succeeds {
+    every text: Text {
+      result.output(spelling(text)) == next.output(@output(spelling(text)))
+    }
+  } by {
+    composing.composes_texts(result.mapping, @mapping, next.mapping, spelling(text))
+  }
+
+  claim if old work is :unlimited { succeeds }
+
+  Table.of(composing.compose(@mapping, next.mapping, edit work))
 }
 
 // Returns one table that does what the tables do when they run in order.
@@ -147,66 +167,92 @@ pub fn Table.compose(tables: [Table]) -> Table {
   }
 
   // Each `then` goes through the whole of the table so far, so one for each table would take the
-  // square of their number. Neighbors are joined first, in rounds that each about halve the list.
-  var groups = copy tables, expected_size = tables.size
-  while expected_size > 1 {
+  // square of their number. They're added in batches instead. But a batch can cost far more than
+  // its tables would in turn, as when they expand a character that's already gone. So it only gets
+  // a few times the work that adding one table would take, and is halved if that runs out.
+  var composed = Table.identity(), done: Size = 0, batch_size: Size = 1
+  while done < tables.size {
+    decreases (tables.size - done, batch_size)
+    invariant done <= tables.size and batch_size >= 1
     invariant every text: Text {
-      output_in_order(groups, spelling(text)) == output_in_order(tables, spelling(text))
+      composed.output(spelling(text)) == output_in_order(tables[..done], spelling(text))
     }
 
-    groups = joined_in_pairs(groups)
-    expected_size = expected_size.ceil_div(2)
-  }
+    batch = tables[done..].first_items(batch_size)
+    if batch is [only] {
+      composed = composed.then(only)
+      batch_size = 2
+    } else {
+      granted = Size(min(batch_work_ratio * work_to_copy(composed.mapping), Size.max_items()))
+      var to_join = Budget.left(granted), to_add = Budget.left(granted)
+      composed = composed.then_batch(batch, edit to_join, edit to_add) catch _ {
+        batch_size = batch.size / 2
+        continue
+      }
 
-  var composed = Table.identity()
-  for done, group in groups {
-    invariant every text: Text {
-      composed.output(spelling(text)) == output_in_order(groups[..done], spelling(text))
+      if to_join.covers(granted / 2) { batch_size = 2 * batch.size }
     }
 
-    composed = composed.then(group)
+    prove every text: Text {
+      composed.output(spelling(text))
+        == output_in_order(tables[..done + batch.size], spelling(text))
+    } by {
+      parts_run_in_order(tables[..done + batch.size], done, spelling(text))
+    }
+
+    done += batch.size
   }
 
   composed
 }
 
-// Two tables that multiply a replacement's length are left apart. The tables before them may have
-// removed its character, and then the result has no need of a text that could fill the memory.
-fn joined_in_pairs(tables: [Table]) -> List<Table> {
-  claim every text: Text {
-    output_in_order(result, spelling(text)) == output_in_order(tables, spelling(text))
+// A lower ratio makes ordinary lists slower, and a higher one wastes more on a batch that fails.
+const batch_work_ratio = 3
+
+// Joins the batch's neighbors, in rounds that each halve it, and adds the one table that's left.
+fn Table.then_batch(self, batch: [Table], edit to_join: Budget, edit to_add: Budget) -> Table
+    fails OverBudget {
+  proved require batch.size > 0
+  claim if succeeds {
+    every text: Text {
+      result.output(spelling(text)) == output_in_order(batch, @output(spelling(text)))
+    }
   }
 
-  var joined = List<Table>(), done: Size = 0
+  var groups = joined_in_pairs(batch, edit to_join)
+  while groups.size > 1 {
+    invariant groups.size > 0 and do_the_same(groups, batch)
+
+    groups = joined_in_pairs(groups, edit to_join)
+  }
+
+  @then_within(groups[0], edit to_add)
+}
+
+fn joined_in_pairs(tables: [Table], edit work: Budget) -> List<Table> fails OverBudget {
+  claim if succeeds {
+    result.size == tables.size.ceil_div(2) and do_the_same(result, tables)
+  }
+
+  var pairs = List<Table>(), done: Size = 0
   while done < tables.size {
-    invariant done <= tables.size and every text: Text {
-      output_in_order(joined, spelling(text)) == output_in_order(tables[..done], spelling(text))
-    }
+    invariant done == min(2 * pairs.size, tables.size) and pairs.size == done.ceil_div(2)
+    invariant do_the_same(pairs, tables[..done])
 
-    table = tables[done]
-    if tables.get(done + 1) is some(next) and not multiplies_lengths(table.mapping, next.mapping) {
-      pair = table.then(next)
-      prove every text: Text {
-        output_in_order(joined + [pair], spelling(text))
-          == output_in_order(tables[..done + 2], spelling(text))
-      } by {
-        composing.composes_texts(
-          pair.mapping,
-          table.mapping,
-          next.mapping,
-          output_in_order(joined, spelling(text)),
-        )
-      }
-
-      joined.push(pair)
-      done += 2
+    // A plain copy of the odd one out wouldn't be paid for.
+    end = min(done + 2, tables.size)
+    pair = if tables.get(done + 1) is some(next) {
+      tables[done].then_within(next, edit work)
     } else {
-      joined.push(table)
-      done += 1
+      tables[done].then_within(Table.identity(), edit work)
     }
+
+    proof pair_does_the_same(pairs, pair, tables[..end], done)
+    pairs.push(pair)
+    done = end
   }
 
-  joined
+  pairs
 }
 
 // Returns the characters that each become exactly `text`, as the fewest ranges, in order. That
@@ -270,6 +316,48 @@ pub spec fn Table.output(self, text: [Int]) -> [Int] { @mapping.text_image(text)
 pub spec fn output_in_order(tables: [Table], text: [Int]) -> [Int] {
   last = tables.last() else return text
   last.output(output_in_order(tables[..tables.size - 1], text))
+}
+
+// Says whether two lists of tables give the same output, whatever table comes before them.
+spec fn do_the_same(a: [Table], b: [Table]) -> Bool {
+  every before: Table {
+    every text: Text {
+      output_in_order(a, before.output(spelling(text)))
+        == output_in_order(b, before.output(spelling(text)))
+    }
+  }
+}
+
+proof fn pair_does_the_same(pairs: [Table], pair: Table, tables: [Table], done: Int) {
+  require 0 <= done < tables.size <= done + 2 and do_the_same(pairs, tables[..done])
+
+  spec next = tables.get(done + 1) else Table.identity()
+
+  require every at in 0..char_count { pair.image(at) == next.output(tables[done].image(at)) }
+
+  claim do_the_same(pairs + [pair], tables)
+
+  prove every before: Table {
+    every text: Text {
+      output_in_order(pairs + [pair], before.output(spelling(text)))
+        == output_in_order(tables, before.output(spelling(text)))
+    }
+  } by {
+    composing.composes_texts(
+      pair.mapping,
+      tables[done].mapping,
+      next.mapping,
+      output_in_order(pairs, before.output(spelling(text))),
+    )
+  }
+}
+
+proof fn parts_run_in_order(tables: [Table], at: Int, text: [Int]) {
+  require 0 <= at <= tables.size
+  claim output_in_order(tables, text)
+    == output_in_order(tables[at..], output_in_order(tables[..at], text))
+
+  if at < tables.size { parts_run_in_order(tables[..tables.size - 1], at, text) }
 }
 
 // A table that settles every character settles every text.

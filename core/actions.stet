@@ -26,6 +26,20 @@ pub spec fn Action.changes_all(self, start: Int, end: Int) -> Bool {
   every at in start..end { @image(at) != [at] }
 }
 
+pub fn Action.image_size(self) -> Size {
+  if self is :replace(replacement) { replacement.size } else { 1 }
+}
+
+pub fn Action.push_image(self, at: Rank, edit output: List<Rank>) {
+  proved require @fits(at, at + 1)
+  claim output == old output + @image(at)
+
+  match self {
+    :shift(offset) => output.push(at + offset)
+    :replace(replacement) => output.extend(replacement)
+  }
+}
+
 pub fn Action.agrees_at(self, other: Action, at: Rank) -> Bool {
   claim result == (@image(at) == other.image(at))
 

@@ -2,11 +2,19 @@
 // of the second into the next.
 
 import ./actions { Action }
+import ./budgets { Budget, OverBudget }
 import ./mappings { Mapping, Span }
 import ./ranks { Bound, Rank, char_count }
 
-pub fn compose(first: Mapping, second: Mapping) -> Mapping {
-  claim every at in 0..char_count { result.image(at) == second.text_image(first.image(at)) }
+// Work is counted in characters of replacements. A span takes as much memory as this many of them.
+const span_work = 6
+
+pub fn compose(first: Mapping, second: Mapping, edit work: Budget) -> Mapping fails OverBudget {
+  claim if succeeds {
+    every at in 0..char_count { result.image(at) == second.text_image(first.image(at)) }
+  }
+
+  claim if old work is :unlimited { succeeds }
 
   var composed = Mapping.identity(), start: Bound = 0
   while start < char_count {
@@ -16,7 +24,7 @@ pub fn compose(first: Mapping, second: Mapping) -> Mapping {
     // The characters before `start` already have their final results.
     invariant every at in 0..start { composed.image(at) == second.text_image(first.image(at)) }
 
-    span = composed_span(first, second, start)
+    span = composed_span(first, second, start, edit work)
     composed.add(span.start, span.end, span.action)
     start = span.end
   }
@@ -40,25 +48,36 @@ spec fn pieces_from(first: Mapping, second: Mapping, at: Int) -> Int {
 }
 
 // Returns the characters from `start` that go through the same runs of both mappings.
-fn composed_span(first: Mapping, second: Mapping, start: Rank) -> Span {
-  claim result.start == start and result.is_sound()
-  claim every at in start..result.end {
-    result.action.image(at) == second.text_image(first.image(at))
+fn composed_span(first: Mapping, second: Mapping, start: Rank, edit work: Budget) -> Span
+    fails OverBudget {
+  claim if succeeds { result.start == start and result.is_sound() }
+  claim if succeeds {
+    every at in start..result.end {
+      result.action.image(at) == second.text_image(first.image(at))
+    }
   }
 
-  claim pieces_from(first, second, result.end) < pieces_from(first, second, start)
+  claim if succeeds {
+    pieces_from(first, second, result.end) < pieces_from(first, second, start)
+  }
 
+  claim if old work is :unlimited { succeeds and work is :unlimited }
+
+  work.spend(span_work)
   run = first.run_at(start)
   match run.action {
     :replace(replacement) => {
-      Span { start, end: run.end, action: :replace(translate(second, replacement)) }
+      Span { start, end: run.end, action: :replace(translate(second, replacement, edit work)) }
     }
 
     :shift(offset) => {
       next = second.run_at(start + offset)
       action: Action = match next.action {
         :shift(further) => :shift(offset + further)
-        :replace(replacement) => :replace(replacement)
+        :replace(replacement) => {
+          work.spend(replacement.size)
+          :replace(replacement)
+        }
       }
 
       Span { start, end: min(run.end, next.end - offset), action }
@@ -66,25 +85,31 @@ fn composed_span(first: Mapping, second: Mapping, start: Rank) -> Span {
   }
 }
 
-fn translate(mapping: Mapping, text: [Rank]) -> List<Rank> {
-  claim result == mapping.text_image(text)
+fn translate(mapping: Mapping, text: [Rank], edit work: Budget) -> List<Rank> fails OverBudget {
+  claim if succeeds { result == mapping.text_image(text) }
+  claim if old work is :unlimited { succeeds and work is :unlimited }
 
   var output = List<Rank>()
-  for at in text { mapping.push_image(at, edit output) }
+  for at in text {
+    action = mapping.run_at(at).action
+    work.spend(max(action.image_size(), 1))
+    action.push_image(at, edit output)
+  }
 
   output
 }
 
-// Says whether `second` expands more than one character of a replacement that `first` makes. If it
-// doesn't, no replacement of their composition is longer than one of each put together.
-pub fn multiplies_lengths(first: Mapping, second: Mapping) -> Bool {
-  first.spans.any(
-    span => span.action is :replace(text) and text.count(at => expands(second, at)) > 1
-  )
-}
+// The work of composing the mapping with one that changes nothing.
+pub fn work_to_copy(mapping: Mapping) -> i128 {
+  var work: i128 = span_work, end: Bound = 0
+  for span in mapping.spans {
+    if end < span.start { work += span_work }
+    work += span_work
+    if span.action is :replace(replacement) { work += replacement.size }
+    end = span.end
+  }
 
-fn expands(mapping: Mapping, at: Rank) -> Bool {
-  mapping.run_at(at).action is :replace(replacement) and replacement.size > 1
+  work
 }
 
 // What holds for each character holds for a whole text. A number that isn't a rank does no harm

@@ -103,10 +103,7 @@ pub fn Mapping.run_at(self, at: Rank) -> Run {
 pub fn Mapping.push_image(self, at: Rank, edit output: List<Rank>) {
   claim output == old output + @image(at)
 
-  match @run_at(at).action {
-    :shift(offset) => output.push(at + offset)
-    :replace(replacement) => output.extend(replacement)
-  }
+  @run_at(at).action.push_image(at, edit output)
 }
 
 // Gives an action to start..end, which has to come after all the characters that change so far.

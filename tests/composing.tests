@@ -27,6 +27,23 @@ test "a composed table gives the model's text" (zone: Zone, sketches: [List<Sket
   }
 }
 
+// The large first table lets the batches grow, and a large pass among the others makes them shrink.
+test "a list of any length composes to the same table as adding its passes in turn" (
+  zone: Zone,
+  sketches: List<Sketch?>,
+) {
+  large = Table.new([Rule.replace('m', 'm', ".".repeat(200))])
+  larger = Table.new([Rule.replace('m', 'm', ".".repeat(2_000))])
+  var tables: List<Table> = [large], in_turn = large
+  for sketch in sketches {
+    table = if sketch is some(drawn) { Table.new([zone.rule(drawn)]) } else { copy larger }
+    in_turn = in_turn.then(table)
+    tables.push(table)
+  }
+
+  expect Table.compose(tables) == in_turn
+}
+
 test "passes over wide ranges compose correctly for every character" {
   tables = [
     Table.new([
