@@ -13,6 +13,7 @@ pub type TextProblem =
   | shift_too_far(Size)
   | missing_end
   | conflict(Conflict)
+  | too_large
 
 TextProblem is Shown {
   fn text(self) -> Text {
@@ -23,6 +24,7 @@ TextProblem is Shown {
       :missing_end => "the text has no `end`, so it may have been cut short"
       :conflict(Conflict { earlier, later, char }) =>
         "lines {earlier} and {later} give {code_of(char)} different results"
+      :too_large => "the text's passes compose to a table that's too large"
     }
   }
 }
@@ -75,7 +77,8 @@ spec fn lines_conflict(lines: [Line], a: Int, b: Int, at: Int) -> Bool {
     and conflict_at(earlier, later, at)
 }
 
-// Says whether the problem is really there, on the lines that it names.
+// Says whether the problem is really there, on the lines that it names. Only composing can show
+// that a text is too large.
 pub spec fn is_real(problem: TextProblem, lines: [Line]) -> Bool {
   match problem {
     :unreadable(number) => 1 <= number <= lines.size and is_unreadable(lines, number - 1)
@@ -84,6 +87,7 @@ pub spec fn is_real(problem: TextProblem, lines: [Line]) -> Bool {
     :missing_end => every line in lines { line is not :end }
     :conflict(Conflict { earlier, later, char }) =>
       lines_conflict(lines, earlier - 1, later - 1, rank(char))
+    :too_large => false
   }
 }
 
@@ -98,6 +102,7 @@ pub spec fn comes_first(problem: TextProblem, lines: [Line]) -> Bool {
     :missing_end => are_right(lines, lines.size)
     :conflict(Conflict { earlier, .. }) => is_well_formed(lines)
       and every pass in 0..pass_at(lines, earlier - 1) { agree(rules_in(lines, pass)) }
+    :too_large => false
   }
 }
 

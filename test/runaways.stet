@@ -5,6 +5,7 @@ import tasks { Limits }
 import ./inputs { chain, folds, scattered, tables_of, text_of }
 
 const composing_limits = Limits { cpu: :total(2s), memory: 300_000_000 }
+const reading_limits = Limits { cpu: :total(10s), memory: 1_000_000_000 }
 
 fn expect_within<E: Copy>(limits: Limits, label: Str, is_right: concurrent fn() -> Bool fails E) {
   start = Clock.monotonic()
@@ -33,4 +34,66 @@ fn try_long_lists() {
   expect_composed("a chain in a deleted range", [no_links] + chain(64_000), no_links)
 }
 
-fn main() { try_long_lists() }
+fn is_too_large(text: Str) -> Bool {
+  _ = Table.parse(text) catch problem { return problem is :too_large }
+  false
+}
+
+fn try_doublings() {
+  doublings: List<List<Rule>> = List.filled(40, [Rule.replace('a', 'a', "aa")])
+  text = text_of(doublings)
+  expect_within(reading_limits, "refuse 40 doublings", () => is_too_large(text))
+  expect_within(reading_limits, "list them", () => Table.parse_passes(text).size == 40)
+  expect_within(reading_limits, "miss their end", () => {
+    _ = Table.parse(text.trim_suffix("end\n")) catch problem { return problem is :missing_end }
+    false
+  })
+
+  deletion: List<Rule> = [Rule.delete('a', 'a')]
+  expect_composed("them after a deletion", [deletion] + doublings, deletion)
+
+  deleted_last = text_of(doublings + [deletion])
+  expect_within(reading_limits, "read or refuse them before a deletion", () => {
+    is_too_large(deleted_last) or Table.parse(deleted_last).rules() == deletion
+  })
+}
+
+// So many rules each lead to a replacement of so many characters.
+fn copies(count: Int) -> Text {
+  to_a = scattered(0x2_0000, count).map(char => Rule.shift(char, char, 'a'))
+  text_of([to_a, [Rule.replace('a', 'a', "x".repeat(count))]])
+}
+
+fn try_copies() {
+  expect_within(reading_limits, "refuse 20,000 copies", () => is_too_large(copies(20_000)))
+  expect_within(reading_limits, "read 1,000 copies", () => {
+    Table.parse(copies(1_000)).rules().size == 1_001
+  })
+}
+
+fn try_the_allowance() {
+  tenfold = List.filled(7, `replace 'a' with "aaaaaaaaaa"`).join("\nthen\n")
+  expect_within(reading_limits, "read exactly the allowance", () => {
+    Table.parse("{tenfold}\nend").apply("a") == "a".repeat(10_000_000)
+  })
+
+  expect_within(reading_limits, "refuse two characters more", () => {
+    is_too_large("{tenfold}\nreplace 'b' with \"cc\"\nend")
+  })
+
+  expect_within(reading_limits, "refuse one replacement of 1,000 times as much", () => {
+    is_too_large("{tenfold}\nthen\nreplace 'a' with \"{"a".repeat(1_000)}\"\nend")
+  })
+
+  expect_within(reading_limits, "read back a heavier table", () => {
+    table = Table.new([Rule.replace('a', 'a', "b".repeat(10_000_001))])
+    Table.parse(table.to_text()) == table
+  })
+}
+
+fn main() {
+  try_long_lists()
+  try_doublings()
+  try_copies()
+  try_the_allowance()
+}

@@ -183,4 +183,5 @@ test "a text's problems are worded for people" {
   expect "{TextProblem.backward_range(4)}" == "the range on line 4 ends before it starts"
   expect "{TextProblem.shift_too_far(5)}" == "line 5 shifts characters past U+10FFFF"
   expect "{TextProblem.missing_end}" == "the text has no `end`, so it may have been cut short"
+  expect "{TextProblem.too_large}" == "the text's passes compose to a table that's too large"
 }
