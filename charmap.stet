@@ -72,9 +72,12 @@ pub fn Table.parse_passes(text: Str) -> List<Table> fails TextProblem {
 // Reads a text as the one table that its passes compose to.
 pub fn Table.parse(text: Str) -> Table fails TextProblem {
   claim terminates
+  claim if succeeds { result.weight() <= max(10_000_000, text.size) }
   claim if Table.parse_passes(text) returns tables {
-    succeeds and every input: Text {
-      result.output(spelling(input)) == output_in_order(tables, spelling(input))
+    if succeeds {
+      result.is_composed_of(tables)
+    } else {
+      fails :too_large and outgrow(tables, max(10_000_000, text.size))
     }
   }
 
@@ -316,6 +319,24 @@ pub spec fn Table.output(self, text: [Int]) -> [Int] { @mapping.text_image(text)
 pub spec fn output_in_order(tables: [Table], text: [Int]) -> [Int] {
   last = tables.last() else return text
   last.output(output_in_order(tables[..tables.size - 1], text))
+}
+
+pub spec fn Table.is_composed_of(self, tables: [Table]) -> Bool {
+  every text: Text {
+    @output(spelling(text)) == output_in_order(tables, spelling(text))
+  }
+}
+
+// The total length of the listed replacements of two or more characters.
+pub spec fn Table.weight(self) -> Int { @rules().sum(rule => rule.weight()) }
+
+// Says whether the table so far, after one of these, weighs more than `limit`.
+pub spec fn outgrow(tables: [Table], limit: Int) -> Bool {
+  any count in 1..=tables.size {
+    every table: Table {
+      if table.is_composed_of(tables[..count]) { table.weight() > limit }
+    }
+  }
 }
 
 // Says whether two lists of tables give the same output, whatever table comes before them.

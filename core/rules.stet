@@ -73,6 +73,11 @@ pub spec fn Rule.image(self, at: Int) -> [Int] {
   }
 }
 
+// The length of the rule's replacement, if that's two or more characters.
+pub spec fn Rule.weight(self) -> Int {
+  if @change is :replace(text) and spelling(text).size >= 2 { spelling(text).size } else { 0 }
+}
+
 // Says whether the problem is really there.
 pub spec fn Problem.is_in(self, rules: [Rule]) -> Bool {
   match self {
