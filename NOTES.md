@@ -17,18 +17,20 @@
 6. When I ask which characters lead to a result, none is missed and none is wrong.
 7. A table has the fewest ranges that cover just the characters it changes, and a wide range costs
    no more than a narrow one.
-8. Any table, once written, reads back as an equal table, and equal tables are written identically.
-   A written text that was cut short never reads as a different table.
+8. Any table, however large, reads back as an equal table once written, and equal tables are written
+   identically. A written text that was cut short never reads as a different table.
 9. An accepted text does exactly what its passes would do if declared in code and run in order. No
    rule is silently skipped.
-10. A text that keeps the format's rules is never refused. Any other is refused without a crash, and
-    the lines named are really at fault.
+10. A text that keeps the format's rules is never refused, except as too large (rule 15). Any other
+    is refused without a crash, and the lines named are really at fault.
 11. Writing, and reading the list of passes, take time in step with the text's length, however wide
     the ranges or long the lines.
 12. A written table lists the table's rules in order, and holds nothing but printable ASCII and LFs.
 13. A text with a CR that isn't directly followed by an LF is never accepted.
 14. Composing a list, in code or from a text, never costs far more time or memory than adding its
     passes one at a time, first to last.
+15. No short text uses up the memory when it's read. One whose table weighs more than its allowance
+    is refused as too large, and one that stays within it after every pass never is.
 
 ## Other rules
 - A shift pairs the nth character of its range with the nth character from its target, and the

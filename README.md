@@ -37,7 +37,7 @@ demo/main.stet is a longer example.
 | `Table.new(rules)` | Makes one pass. Its rules apply at once, and other characters are left alone. |
 | `Table.identity()` | Makes the table that changes nothing. |
 | `Table.parse_passes(text)` | Reads a text as the list of its passes, each a table. |
-| `Table.parse(text)` | Reads a text as the one table that its passes compose to. |
+| `Table.parse(text)` | Reads a text as the one table that its passes compose to, unless that's too large. |
 | `table.to_text()` | Writes the table's `rules()`, one to a line, and then `end`. Every line ends in LF. |
 | `a.then(b)`, `Table.compose(tables)` | Make one table that does what the tables do in order. |
 | `table.apply(text)` | Returns the translated text. |
@@ -127,9 +127,19 @@ including blank ones and comments. The first of these that applies is reported:
 2. `:missing_end`.
 3. `:conflict(Conflict { earlier, later, char })`, in the first pass that has one. Here `earlier`
    and `later` are lines.
+4. `:too_large`, which names no line, and which only `Table.parse` gives.
+
+A table's *weight* is the total length of its listed replacements of two or more characters. A
+text's *allowance* is 10,000,000 characters, or its own length in bytes if that's more.
+- If the composed table weighs more than the allowance, the text is too large. It's refused before
+  the memory is spent.
+- If the table so far is within the allowance after every pass, the text isn't too large.
+- Otherwise you get either the right table or that refusal.
+
+The allowance doesn't limit time. `Table.parse_passes`, `then` and `Table.compose` have no limit.
 
 ## Size and speed
-There are no limits but memory. On the machine that it was written on, a typical table is applied to
+On the machine that it was written on, a typical table is applied to
 English at about 600 MB/s, and to mixed scripts at about 280 MB/s. On a table with a separate rule
 for all 1,112,064 characters, each call takes under half a second. `Table.compose` takes a tenth of
 a second for 32,000 small passes, so use it for a long list, and not `then` in a loop.
@@ -174,16 +184,18 @@ Writing:
 Reading:
 - A text with a CR that isn't directly followed by an LF is never accepted.
 - `Table.parse` gives the same output as the passes from `Table.parse_passes` run in order.
+- A table from `Table.parse` is within its text's allowance. A text is refused as too large only if
+  it has no other problem, and the table so far is over the allowance after some pass.
 - The next three rules are proved only from the point where the lines have been read. Splitting a
   text into lines, numbering them and reading each one is only tested, unless `to_text` wrote it.
   - Each pass of an accepted text does what its rules would do in code. No rule is skipped.
-  - A text is refused exactly when it has one of the five problems under "Passes as text".
+  - `Table.parse_passes` refuses a text exactly when it has one of the first five problems under
+    "Passes as text".
   - The problem reported is really on the lines that it names, and comes first in the order given
     there.
 
 Running:
-- Every call on a Table ends, and none panics, as long as memory lasts. Even a short text of passes
-  that expand one another can use up the memory in `Table.parse` (see "Size and speed").
+- Every call on a Table ends, and none panics, as long as memory lasts.
 - Composing two tables, comparing, finding sources and checking stability go a range at a time,
   however wide the ranges are. If the tables' `rules()` have n and m rules, `stability` and
   `sources_containing` take at most 2n + 2 steps, `differences` and `==` at most 6(n + m) + 8, and
@@ -204,6 +216,8 @@ Running:
   speed". test/growth.stet times each kind of call as the rules, the passes or a replacement grow.
 - That `Table.compose` never costs far more than `then` in a loop. test/against_a_loop.stet compares
   their time and memory on 240 awkward lists, and test/runaways.stet runs some at full size.
+- That a text is refused as too large before the memory is spent. test/runaways.stet reads such
+  texts under a limit of 1 GB.
 - Reading the lines of a text that was written by hand, or saved by an earlier version with every
   replacement in brackets. That includes `then`, apostrophes, quotes, other spellings of a code,
   spacing, comments, CRLF, the byte order mark and line numbers. tests/texts.tests compares this

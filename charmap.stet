@@ -8,7 +8,7 @@ must not panic
 import ./core/applying { Shortcuts }
 import ./core/budgets { Budget, OverBudget }
 import ./core/compactness { is_exact_cover }
-import ./core/composing { work_to_copy }
+import ./core/composing { is_composition, work_to_copy }
 import ./core/mappings { Mapping }
 import ./core/printed { printed_lines }
 import ./core/queries
@@ -69,13 +69,19 @@ pub fn Table.parse_passes(text: Str) -> List<Table> fails TextProblem {
   tables
 }
 
-// Reads a text as the one table that its passes compose to.
+// The weight that any text may compose to. A longer text may reach its own length in bytes, so that
+// every written table reads back.
+const least_allowance = 10_000_000
+
+// Reads a text as the one table that its passes compose to, unless that's too large.
 pub fn Table.parse(text: Str) -> Table fails TextProblem {
   claim terminates
   claim if succeeds { result.weight() <= max(10_000_000, text.size) }
   claim if Table.parse_passes(text) returns tables {
     if succeeds {
-      result.is_composed_of(tables)
+      result.is_composed_of(tables) and every input: Text {
+        result.output(spelling(input)) == output_in_order(tables, spelling(input))
+      }
     } else {
       fails :too_large and outgrow(tables, max(10_000_000, text.size))
     }
@@ -83,7 +89,8 @@ pub fn Table.parse(text: Str) -> Table fails TextProblem {
 
   claim if Table.parse_passes(text) fails problem { fails problem }
 
-  Table.compose(Table.parse_passes(text))
+  passes = Table.parse_passes(text)
+  compose_within(passes, :left(max(least_allowance, text.size))) catch _ { fail :too_large }
 }
 
 // The table that changes nothing.
@@ -109,7 +116,7 @@ pub fn Table.rules(self) -> List<Rule> {
     rule.is_valid() and rule.changes_all() and rule.is_standard()
   }
 
-  claim are_in_order(result)
+  claim are_in_order(result) and result.sum(rule => rule.weight()) == @weight()
   claim every pass: List<Rule> {
     if is_exact_cover(pass, @mapping) { result.size <= pass.size }
   } by {
@@ -141,54 +148,70 @@ pub fn Table.then(self, next: Table) -> Table {
   }
 
   var work = Budget.unlimited
-  @then_within(next, edit work) catch _ { panic("there's no limit") }
+  @then_within(next, :unlimited, edit work) catch _ { panic("there's no limit") }
 }
 
-fn Table.then_within(self, next: Table, edit work: Budget) -> Table fails OverBudget {
+fn Table.then_within(self, next: Table, max_weight: Budget, edit work: Budget) -> Table
+    fails OverBudget {
+  proved require max_weight.covers(1)
   claim if succeeds {
-    every at in 0..char_count { result.image(at) == next.output(@image(at)) }
+    is_composition(result.mapping, @mapping, next.mapping) and max_weight.allows(result.weight())
   }
 
-  claim if succeeds {
-    every text: Text {
-      result.output(spelling(text)) == next.output(@output(spelling(text)))
+  claim if max_weight is :unlimited and old work is :unlimited { succeeds }
+  claim if fails and old work is :unlimited {
+    every whole: Mapping {
+      if is_composition(whole, @mapping, next.mapping) { not max_weight.allows(whole.weight()) }
     }
-  } by {
-    composing.composes_texts(result.mapping, @mapping, next.mapping, spelling(text))
   }
 
-  claim if old work is :unlimited { succeeds }
-
-  Table.of(composing.compose(@mapping, next.mapping, edit work))
+  Table.of(composing.compose(@mapping, next.mapping, max_weight, edit work))
 }
 
 // Returns one table that does what the tables do when they run in order.
 pub fn Table.compose(tables: [Table]) -> Table {
   claim terminates
+  claim result.is_composed_of(tables)
   claim every text: Text {
     result.output(spelling(text)) == output_in_order(tables, spelling(text))
   }
 
-  // Each `then` goes through the whole of the table so far, so one for each table would take the
-  // square of their number. They're added in batches instead. But a batch can cost far more than
-  // its tables would in turn, as when they expand a character that's already gone. So it only gets
-  // a few times the work that adding one table would take, and is halved if that runs out.
+  compose_within(tables, :unlimited) catch _ { panic("there's no limit") }
+}
+
+// Each `then` goes through the whole of the table so far, so one for each table would take the
+// square of their number. They're added in batches instead. But a batch can cost far more than its
+// tables would in turn, as when they expand a character that's already gone. So it only gets a few
+// times the work that adding one table would take, and is halved if it goes over either budget.
+fn compose_within(tables: [Table], max_weight: Budget) -> Table fails OverBudget {
+  proved require max_weight.covers(1)
+  claim if succeeds {
+    result.is_composed_of(tables) and max_weight.allows(result.weight())
+  }
+
+  claim if succeeds {
+    every text: Text {
+      result.output(spelling(text)) == output_in_order(tables, spelling(text))
+    }
+  }
+
+  claim if fails { max_weight is :left(limit) and outgrow(tables, limit) }
+
   var composed = Table.identity(), done: Size = 0, batch_size: Size = 1
   while done < tables.size {
     decreases (tables.size - done, batch_size)
     invariant done <= tables.size and batch_size >= 1
-    invariant every text: Text {
-      composed.output(spelling(text)) == output_in_order(tables[..done], spelling(text))
-    }
+    invariant composed.is_composed_of(tables[..done]) and max_weight.allows(composed.weight())
 
     batch = tables[done..].first_items(batch_size)
     if batch is [only] {
-      composed = composed.then(only)
+      var work = Budget.unlimited
+      composed = composed.then_within(only, max_weight, edit work)
       batch_size = 2
     } else {
       granted = Size(min(batch_work_ratio * work_to_copy(composed.mapping), Size.max_items()))
       var to_join = Budget.left(granted), to_add = Budget.left(granted)
-      composed = composed.then_batch(batch, edit to_join, edit to_add) catch _ {
+      composed = composed.then_batch(batch, max_weight, edit to_join, edit to_add) catch _ {
         batch_size = batch.size / 2
         continue
       }
@@ -196,14 +219,19 @@ pub fn Table.compose(tables: [Table]) -> Table {
       if to_join.covers(granted / 2) { batch_size = 2 * batch.size }
     }
 
-    prove every text: Text {
-      composed.output(spelling(text))
-        == output_in_order(tables[..done + batch.size], spelling(text))
+    prove every at in 0..char_count {
+      composed.image(at) == output_in_order(tables[..done + batch.size], [at])
     } by {
-      parts_run_in_order(tables[..done + batch.size], done, spelling(text))
+      parts_run_in_order(tables[..done + batch.size], done, [at])
     }
 
     done += batch.size
+  }
+
+  prove every text: Text {
+    composed.output(spelling(text)) == output_in_order(tables, spelling(text))
+  } by {
+    composed.composes_texts(tables, spelling(text))
   }
 
   composed
@@ -213,26 +241,38 @@ pub fn Table.compose(tables: [Table]) -> Table {
 const batch_work_ratio = 3
 
 // Joins the batch's neighbors, in rounds that each halve it, and adds the one table that's left.
-fn Table.then_batch(self, batch: [Table], edit to_join: Budget, edit to_add: Budget) -> Table
-    fails OverBudget {
-  proved require batch.size > 0
+fn Table.then_batch(
+  self,
+  batch: [Table],
+  max_weight: Budget,
+  edit to_join: Budget,
+  edit to_add: Budget,
+) -> Table fails OverBudget {
+  proved require batch.size > 0 and max_weight.covers(1)
+  claim if succeeds { max_weight.allows(result.weight()) }
   claim if succeeds {
-    every text: Text {
-      result.output(spelling(text)) == output_in_order(batch, @output(spelling(text)))
-    }
+    every at in 0..char_count { result.image(at) == output_in_order(batch, @image(at)) }
   }
 
-  var groups = joined_in_pairs(batch, edit to_join)
+  var groups = joined_in_pairs(batch, max_weight, edit to_join)
   while groups.size > 1 {
     invariant groups.size > 0 and do_the_same(groups, batch)
 
-    groups = joined_in_pairs(groups, edit to_join)
+    groups = joined_in_pairs(groups, max_weight, edit to_join)
   }
 
-  @then_within(groups[0], edit to_add)
+  prove every at in 0..char_count {
+    groups[0].output(@image(at)) == output_in_order(batch, @image(at))
+  } by {
+    groups[0].composes_texts(batch, @image(at))
+  }
+
+  @then_within(groups[0], max_weight, edit to_add)
 }
 
-fn joined_in_pairs(tables: [Table], edit work: Budget) -> List<Table> fails OverBudget {
+fn joined_in_pairs(tables: [Table], max_weight: Budget, edit work: Budget) -> List<Table>
+    fails OverBudget {
+  proved require max_weight.covers(1)
   claim if succeeds {
     result.size == tables.size.ceil_div(2) and do_the_same(result, tables)
   }
@@ -245,9 +285,15 @@ fn joined_in_pairs(tables: [Table], edit work: Budget) -> List<Table> fails Over
     // A plain copy of the odd one out wouldn't be paid for.
     end = min(done + 2, tables.size)
     pair = if tables.get(done + 1) is some(next) {
-      tables[done].then_within(next, edit work)
+      tables[done].then_within(next, max_weight, edit work)
     } else {
-      tables[done].then_within(Table.identity(), edit work)
+      Table.identity().then_within(tables[done], max_weight, edit work)
+    }
+
+    prove every at in 0..char_count {
+      pair.image(at) == output_in_order(tables[done..end], [at])
+    } by {
+      unfold output_in_order(tables[done..end], [at]) 3
     }
 
     proof pair_does_the_same(pairs, pair, tables[..end], done)
@@ -322,13 +368,11 @@ pub spec fn output_in_order(tables: [Table], text: [Int]) -> [Int] {
 }
 
 pub spec fn Table.is_composed_of(self, tables: [Table]) -> Bool {
-  every text: Text {
-    @output(spelling(text)) == output_in_order(tables, spelling(text))
-  }
+  every at in 0..char_count { @image(at) == output_in_order(tables, [at]) }
 }
 
 // The total length of the listed replacements of two or more characters.
-pub spec fn Table.weight(self) -> Int { @rules().sum(rule => rule.weight()) }
+pub spec fn Table.weight(self) -> Int { @mapping.weight() }
 
 // Says whether the table so far, after one of these, weighs more than `limit`.
 pub spec fn outgrow(tables: [Table], limit: Int) -> Bool {
@@ -339,38 +383,47 @@ pub spec fn outgrow(tables: [Table], limit: Int) -> Bool {
   }
 }
 
-// Says whether two lists of tables give the same output, whatever table comes before them.
 spec fn do_the_same(a: [Table], b: [Table]) -> Bool {
-  every before: Table {
-    every text: Text {
-      output_in_order(a, before.output(spelling(text)))
-        == output_in_order(b, before.output(spelling(text)))
-    }
-  }
+  every at in 0..char_count { output_in_order(a, [at]) == output_in_order(b, [at]) }
 }
 
 proof fn pair_does_the_same(pairs: [Table], pair: Table, tables: [Table], done: Int) {
-  require 0 <= done < tables.size <= done + 2 and do_the_same(pairs, tables[..done])
-
-  spec next = tables.get(done + 1) else Table.identity()
-
-  require every at in 0..char_count { pair.image(at) == next.output(tables[done].image(at)) }
-
+  require 0 <= done <= tables.size and do_the_same(pairs, tables[..done])
+  require pair.is_composed_of(tables[done..])
   claim do_the_same(pairs + [pair], tables)
 
-  prove every before: Table {
-    every text: Text {
-      output_in_order(pairs + [pair], before.output(spelling(text)))
-        == output_in_order(tables, before.output(spelling(text)))
-    }
+  prove every at in 0..char_count {
+    output_in_order(pairs + [pair], [at]) == output_in_order(tables, [at])
   } by {
-    composing.composes_texts(
-      pair.mapping,
-      tables[done].mapping,
-      next.mapping,
-      output_in_order(pairs, before.output(spelling(text))),
-    )
+    parts_run_in_order(tables, done, [at])
+    pair.composes_texts(tables[done..], output_in_order(pairs, [at]))
   }
+}
+
+// What holds for each character holds for a whole text.
+proof fn Table.composes_texts(self, tables: [Table], text: [Int]) {
+  require @is_composed_of(tables)
+  claim @output(text) == output_in_order(tables, text)
+
+  if text.last() is some(last) {
+    @composes_texts(tables, text[..text.size - 1])
+    outputs_are_joined(tables, text[..text.size - 1], [last])
+    other_numbers_are_left_alone(tables, last)
+  } else {
+    outputs_are_joined(tables, [], [])
+  }
+}
+
+proof fn other_numbers_are_left_alone(tables: [Table], at: Int) {
+  claim 0 <= at < char_count or output_in_order(tables, [at]) == [at]
+
+  if tables.size > 0 { other_numbers_are_left_alone(tables[..tables.size - 1], at) }
+}
+
+proof fn outputs_are_joined(tables: [Table], a: [Int], b: [Int]) {
+  claim output_in_order(tables, a + b) == output_in_order(tables, a) + output_in_order(tables, b)
+
+  if tables.size > 0 { outputs_are_joined(tables[..tables.size - 1], a, b) }
 }
 
 proof fn parts_run_in_order(tables: [Table], at: Int, text: [Int]) {

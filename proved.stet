@@ -292,19 +292,10 @@ fn reads_as(text: Str, table: Table) -> Bool {
   }
 
   if only != table { return false }
-  composed = Table.parse(text)
-  same_text_makes_tables_equal(composed, only) and composed == table
-}
-
-fn same_text_makes_tables_equal(a: Table, b: Table) -> Bool {
-  proved require every text: Text { a.output(spelling(text)) == b.output(spelling(text)) }
-  claim result and a == b
-
-  difference = a.differences(b).first() else return true
-  text = "{difference.first}"
-  proof spelling_of_one(difference.first)
-  prove a.output(spelling(text)) == b.output(spelling(text))
-  false
+  proof printed.lines_outweigh_their_rules(rules)
+  proof only.has_one_form(table)
+  prove only.is_composed_of([only]) and only.weight() <= text.size
+  Table.parse(text) == table
 }
 
 fn result_for(table: Table, char: Char) -> Text {

@@ -30,6 +30,11 @@ pub fn Action.image_size(self) -> Size {
   if self is :replace(replacement) { replacement.size } else { 1 }
 }
 
+// What a span with this action adds to its mapping's weight.
+pub fn Action.weight(self) -> Size {
+  if @image_size() >= 2 { @image_size() } else { 0 }
+}
+
 pub fn Action.push_image(self, at: Rank, edit output: List<Rank>) {
   proved require @fits(at, at + 1)
   claim output == old output + @image(at)

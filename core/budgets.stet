@@ -4,7 +4,12 @@ pub type Budget = unlimited | left(Size)
 
 pub data OverBudget {}
 
-pub fn Budget.covers(self, amount: Size) -> Bool {
+// This is `covers` for the proofs, whose amounts have no bound.
+pub spec fn Budget.allows(self, amount: Int) -> Bool {
+  if self is :left(left) { amount <= left } else { true }
+}
+
+pub fn Budget.covers(self, amount: i128) -> Bool {
   :left(left) = self else return true
   amount <= left
 }

@@ -56,22 +56,48 @@ pub proof fn same_images_give_same_spans(a: Mapping, b: Mapping) {
   require every at in 0..char_count { a.image(at) == b.image(at) }
   claim a.spans == b.spans
 
-  first_spans_are_same(a, b, a.spans.size)
-  first_spans_are_same(b, a, b.spans.size)
+  first_spans_are_same(a, b, char_count + 1, a.spans.size)
+  first_spans_are_same(b, a, char_count + 1, b.spans.size)
 }
 
-proof fn first_spans_are_same(a: Mapping, b: Mapping, count: Int) {
-  require every at in 0..char_count { a.image(at) == b.image(at) }
-  require 0 <= count <= a.spans.size
+// Its spans are the first ones of the whole, except that its last may end sooner.
+pub proof fn a_beginning_weighs_no_more(part: Mapping, whole: Mapping, bound: Int) {
+  require part.ends_by(bound) and every at in 0..bound { part.image(at) == whole.image(at) }
+  claim part.weight() <= whole.weight()
+
+  if part.spans.size > 0 {
+    last = part.spans.size - 1
+    first_spans_are_same(part, whole, bound, last)
+    next_span_starts_no_later(part, whole, bound, last)
+    next_span_starts_no_later(whole, part, bound, last)
+    span_gives_image(part, last, part.spans[last].start)
+    span_gives_image(whole, last, part.spans[last].start)
+    prove part.spans[..last] == whole.spans[..last]
+    prove part.spans[last].action.weight() == whole.spans[last].action.weight()
+    prove part.weight() == whole.spans[..last + 1].sum(span => span.action.weight())
+  }
+}
+
+pub proof fn no_image_outweighs_its_mapping(mapping: Mapping, at: Int) {
+  claim mapping.image(at).size <= max(mapping.weight(), 1)
+
+  if mapping.spans.find_where(span => span.covers(at)) is some(index) {
+    span_gives_image(mapping, index, at)
+  }
+}
+
+proof fn first_spans_are_same(a: Mapping, b: Mapping, bound: Int, count: Int) {
+  require every at in 0..bound { a.image(at) == b.image(at) }
+  require 0 <= count <= a.spans.size and every i in 0..count { a.spans[i].end < bound }
   claim count <= b.spans.size and every i in 0..count { a.spans[i] == b.spans[i] }
 
   if count > 0 {
     index = count - 1
-    first_spans_are_same(a, b, index)
-    next_span_starts_no_later(a, b, index)
-    next_span_starts_no_later(b, a, index)
-    span_ends_no_later(a, b, index)
-    span_ends_no_later(b, a, index)
+    first_spans_are_same(a, b, bound, index)
+    next_span_starts_no_later(a, b, bound, index)
+    next_span_starts_no_later(b, a, bound, index)
+    span_ends_no_later(a, b, bound, index)
+    span_ends_no_later(b, a, bound, index)
 
     // What its first and last characters become decides a span's action.
     span = a.spans[index]
@@ -81,9 +107,9 @@ proof fn first_spans_are_same(a: Mapping, b: Mapping, count: Int) {
   }
 }
 
-proof fn next_span_starts_no_later(a: Mapping, b: Mapping, index: Int) {
-  require every at in 0..char_count { a.image(at) == b.image(at) }
-  require 0 <= index < a.spans.size and index <= b.spans.size
+proof fn next_span_starts_no_later(a: Mapping, b: Mapping, bound: Int, index: Int) {
+  require every at in 0..bound { a.image(at) == b.image(at) }
+  require 0 <= index < a.spans.size and index <= b.spans.size and a.spans[index].start < bound
   require every i in 0..index { a.spans[i] == b.spans[i] }
   claim index < b.spans.size and b.spans[index].start <= a.spans[index].start
 
@@ -91,10 +117,11 @@ proof fn next_span_starts_no_later(a: Mapping, b: Mapping, index: Int) {
   prove any span in b.spans { span.covers(a.spans[index].start) }
 }
 
-proof fn span_ends_no_later(a: Mapping, b: Mapping, index: Int) {
-  require every at in 0..char_count { a.image(at) == b.image(at) }
+proof fn span_ends_no_later(a: Mapping, b: Mapping, bound: Int, index: Int) {
+  require every at in 0..bound { a.image(at) == b.image(at) }
   require 0 <= index < a.spans.size and index < b.spans.size
   require a.spans[index].start == b.spans[index].start
+    and min(a.spans[index].end, b.spans[index].end) < bound
   claim b.spans[index].end <= a.spans[index].end
 
   span = a.spans[index]

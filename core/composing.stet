@@ -3,20 +3,34 @@
 
 import ./actions { Action }
 import ./budgets { Budget, OverBudget }
+import ./compactness
 import ./mappings { Mapping, Span }
 import ./ranks { Bound, Rank, char_count }
 
 // Work is counted in characters of replacements. A span takes as much memory as this many of them.
 const span_work = 6
 
-pub fn compose(first: Mapping, second: Mapping, edit work: Budget) -> Mapping fails OverBudget {
+pub spec fn is_composition(composed: Mapping, first: Mapping, second: Mapping) -> Bool {
+  every at in 0..char_count { composed.image(at) == second.text_image(first.image(at)) }
+}
+
+// Gives up as soon as the result is known to weigh too much, or the work runs out.
+pub fn compose(first: Mapping, second: Mapping, max_weight: Budget, edit work: Budget) -> Mapping
+    fails OverBudget {
+  // A replacement by one character weighs nothing, but `translate` needs room for it.
+  proved require max_weight.covers(1)
   claim if succeeds {
-    every at in 0..char_count { result.image(at) == second.text_image(first.image(at)) }
+    is_composition(result, first, second) and max_weight.allows(result.weight())
   }
 
-  claim if old work is :unlimited { succeeds }
+  claim if max_weight is :unlimited and old work is :unlimited { succeeds }
+  claim if fails and old work is :unlimited {
+    every whole: Mapping {
+      if is_composition(whole, first, second) { not max_weight.allows(whole.weight()) }
+    }
+  }
 
-  var composed = Mapping.identity(), start: Bound = 0
+  var composed = Mapping.identity(), start: Bound = 0, weight: i128 = 0
   while start < char_count {
     decreases pieces_from(first, second, start)
     invariant composed.ends_by(start)
@@ -24,8 +38,25 @@ pub fn compose(first: Mapping, second: Mapping, edit work: Budget) -> Mapping fa
     // The characters before `start` already have their final results.
     invariant every at in 0..start { composed.image(at) == second.text_image(first.image(at)) }
 
-    span = composed_span(first, second, start, edit work)
+    invariant if old work is :unlimited { work is :unlimited }
+    invariant weight == composed.weight() and max_weight.allows(weight)
+    invariant 0 <= weight <= start * Size.max_items()
+
+    prove every whole: Mapping { whole.image(start).size <= max(whole.weight(), 1) } by {
+      compactness.no_image_outweighs_its_mapping(whole, start)
+    }
+
+    span_count = composed.spans.size
+    span = composed_span(first, second, start, max_weight, edit work)
     composed.add(span.start, span.end, span.action)
+    prove every whole: Mapping {
+      if is_composition(whole, first, second) { composed.weight() <= whole.weight() }
+    } by {
+      compactness.a_beginning_weighs_no_more(composed, whole, span.end)
+    }
+
+    if composed.spans.size > span_count { weight += span.action.weight() }
+    if not max_weight.covers(weight) { fail OverBudget {} }
     start = span.end
   }
 
@@ -48,8 +79,13 @@ spec fn pieces_from(first: Mapping, second: Mapping, at: Int) -> Int {
 }
 
 // Returns the characters from `start` that go through the same runs of both mappings.
-fn composed_span(first: Mapping, second: Mapping, start: Rank, edit work: Budget) -> Span
-    fails OverBudget {
+fn composed_span(
+  first: Mapping,
+  second: Mapping,
+  start: Rank,
+  max_length: Budget,
+  edit work: Budget,
+) -> Span fails OverBudget {
   claim if succeeds { result.start == start and result.is_sound() }
   claim if succeeds {
     every at in start..result.end {
@@ -61,13 +97,20 @@ fn composed_span(first: Mapping, second: Mapping, start: Rank, edit work: Budget
     pieces_from(first, second, result.end) < pieces_from(first, second, start)
   }
 
-  claim if old work is :unlimited { succeeds and work is :unlimited }
+  claim if old work is :unlimited {
+    work is :unlimited
+      and (succeeds or not max_length.allows(second.text_image(first.image(start)).size))
+  }
 
   work.spend(span_work)
   run = first.run_at(start)
   match run.action {
     :replace(replacement) => {
-      Span { start, end: run.end, action: :replace(translate(second, replacement, edit work)) }
+      Span {
+        start,
+        end: run.end,
+        action: :replace(translate(second, replacement, max_length, edit work)),
+      }
     }
 
     :shift(offset) => {
@@ -85,13 +128,22 @@ fn composed_span(first: Mapping, second: Mapping, start: Rank, edit work: Budget
   }
 }
 
-fn translate(mapping: Mapping, text: [Rank], edit work: Budget) -> List<Rank> fails OverBudget {
+fn translate(mapping: Mapping, text: [Rank], max_length: Budget, edit work: Budget) -> List<Rank>
+    fails OverBudget {
   claim if succeeds { result == mapping.text_image(text) }
-  claim if old work is :unlimited { succeeds and work is :unlimited }
+  claim if old work is :unlimited {
+    work is :unlimited and (succeeds or not max_length.allows(mapping.text_image(text).size))
+  }
 
   var output = List<Rank>()
-  for at in text {
+  for done, at in text {
+    invariant output == mapping.text_image(text[..done])
+    invariant if old work is :unlimited { work is :unlimited }
+
+    prove mapping.text_image(text)
+      == mapping.text_image(text[..done + 1]) + mapping.text_image(text[done + 1..])
     action = mapping.run_at(at).action
+    if not max_length.covers(output.size + action.image_size()) { fail OverBudget {} }
     work.spend(max(action.image_size(), 1))
     action.push_image(at, edit output)
   }

@@ -52,6 +52,9 @@ pub spec fn Mapping.image(self, at: Int) -> [Int] { image_in(@spans, at) }
 // What a text becomes.
 pub spec fn Mapping.text_image(self, text: [Int]) -> [Int] { text.flat_map(at => @image(at)) }
 
+// The total length of the replacements of two or more characters.
+pub spec fn Mapping.weight(self) -> Int { @spans.sum(span => span.action.weight()) }
+
 // Says whether all the characters that change come before `bound`.
 pub spec fn Mapping.ends_by(self, bound: Int) -> Bool {
   every span in @spans { span.end <= bound }
@@ -114,6 +117,9 @@ pub fn Mapping.add(edit self, start: Bound, end: Bound, action: Action) {
     @image(at) == if start <= at < end { action.image(at) } else { (old self).image(at) }
   }
 
+  claim @weight()
+    == (old self).weight() + if @spans.size > (old @spans).size { action.weight() } else { 0 }
+
   // Characters that the action leaves as they are stay out of the list.
   var at: Bound = start
   while at < end {
@@ -122,6 +128,12 @@ pub fn Mapping.add(edit self, start: Bound, end: Bound, action: Action) {
     invariant every each in 0..char_count {
       @image(each) == if start <= each < at { action.image(each) } else { (old self).image(each) }
     }
+
+    invariant action.weight() == 0
+      or at == end
+      or (at == start and @spans.size == (old @spans).size)
+    invariant @weight()
+      == (old self).weight() + if @spans.size > (old @spans).size { action.weight() } else { 0 }
 
     next = action.comparison_end(unchanged, at, end)
     if not action.agrees_at(unchanged, at) { @append(at, next, action) }
@@ -139,6 +151,9 @@ fn Mapping.append(edit self, start: Bound, end: Bound, action: Action) {
   claim every at in 0..char_count {
     @image(at) == if start <= at < end { action.image(at) } else { (old self).image(at) }
   }
+
+  claim @weight()
+    == (old self).weight() + if @spans.size > (old @spans).size { action.weight() } else { 0 }
 
   var rest: Bound = start
   if edit @spans.last() is some(last) and last.end == start {
@@ -164,6 +179,7 @@ fn Span.grow(edit self, limit: Bound, action: Action) {
     @action.image(at) == if at < old @end { (old @action).image(at) } else { action.image(at) }
   }
 
+  claim @action.weight() == (old @action).weight()
   claim @end == limit or not @could_take(action.image(@end))
   claim if (old self).is_compact() and action.changes_all(old @end, limit) { @is_compact() }
 

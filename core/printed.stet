@@ -109,3 +109,29 @@ pub proof fn lines_are_printable(rules: [Rule]) {
 pub proof fn spellings_are_printable(line: [u8], rule: Rule) {
   claim if spells(line, rule) { is_printable(line) }
 }
+
+// Each character of a replacement takes at least a byte to print.
+pub proof fn lines_outweigh_their_rules(rules: [Rule]) {
+  claim rules.sum(rule => rule.weight()) <= printed_lines(rules).size
+
+  if rules.last() is some(last) {
+    lines_outweigh_their_rules(rules[..rules.size - 1])
+    if last.change is :replace(text) {
+      codes_take_bytes(utf8_chars(text))
+      characters_take_bytes(text)
+      prove utf8_chars(text).size <= printed_replacement(text).size
+    }
+  }
+}
+
+proof fn codes_take_bytes(codes: [Int]) {
+  claim codes.size <= printed_codes(codes).size
+
+  if codes.size > 0 { codes_take_bytes(codes[..codes.size - 1]) }
+}
+
+proof fn characters_take_bytes(text: [u8]) {
+  claim utf8_chars(text).size <= text.size
+
+  if text.size > 0 and utf8_whole(text, 0) { characters_take_bytes(text[utf8_width(text[0])..]) }
+}

@@ -167,10 +167,13 @@ pub fn rules_of(mapping: Mapping) -> List<Rule> {
 
   claim are_in_order(result) and result.size == mapping.spans.size
   claim every i, span in mapping.spans { result[i] == rule_of(span) }
+  claim result.sum(rule => rule.weight()) == mapping.weight()
 
   var rules = List<Rule>()
   for index, span in mapping.spans {
     invariant rules.size == index and every i in 0..index { stands_for(mapping.spans[i], rules[i]) }
+    invariant rules.sum(rule => rule.weight())
+      == mapping.spans[..index].sum(each => each.action.weight())
 
     rules.push(rule_of(span))
   }
@@ -207,7 +210,7 @@ fn span_of(rule: Rule, index: Size) -> Span fails Problem {
 
 fn rule_of(span: Span) -> Rule {
   proved require span.is_sound()
-  claim stands_for(span, result)
+  claim stands_for(span, result) and result.weight() == span.action.weight()
   claim if span.is_compact() { result.is_standard() }
 
   change: Change = match span.action {
