@@ -3,6 +3,8 @@
 
 pub module
 
+part batches
+
 must not panic
 
 import ./core/applying { Shortcuts }
@@ -151,23 +153,6 @@ pub fn Table.then(self, next: Table) -> Table {
   @then_within(next, :unlimited, edit work) catch _ { panic("there's no limit") }
 }
 
-fn Table.then_within(self, next: Table, max_weight: Budget, edit work: Budget) -> Table
-    fails OverBudget {
-  proved require max_weight.covers(1)
-  claim if succeeds {
-    is_composition(result.mapping, @mapping, next.mapping) and max_weight.allows(result.weight())
-  }
-
-  claim if max_weight is :unlimited and old work is :unlimited { succeeds }
-  claim if fails and old work is :unlimited {
-    every whole: Mapping {
-      if is_composition(whole, @mapping, next.mapping) { not max_weight.allows(whole.weight()) }
-    }
-  }
-
-  Table.of(composing.compose(@mapping, next.mapping, max_weight, edit work))
-}
-
 // Returns one table that does what the tables do when they run in order.
 pub fn Table.compose(tables: [Table]) -> Table {
   claim terminates
@@ -177,131 +162,6 @@ pub fn Table.compose(tables: [Table]) -> Table {
   }
 
   compose_within(tables, :unlimited) catch _ { panic("there's no limit") }
-}
-
-// Each `then` goes through the whole of the table so far, so one for each table would take the
-// square of their number. They're added in batches instead. But a batch can cost far more than its
-// tables would in turn, as when they expand a character that's already gone. So it only gets a few
-// times the work that adding one table would take, and is halved if it goes over either budget.
-fn compose_within(tables: [Table], max_weight: Budget) -> Table fails OverBudget {
-  proved require max_weight.covers(1)
-  claim if succeeds {
-    result.is_composed_of(tables) and max_weight.allows(result.weight())
-  }
-
-  claim if succeeds {
-    every text: Text {
-      result.output(spelling(text)) == output_in_order(tables, spelling(text))
-    }
-  }
-
-  claim if fails { max_weight is :left(limit) and outgrow(tables, limit) }
-
-  var composed = Table.identity(), done: Size = 0, batch_size: Size = 1
-  while done < tables.size {
-    decreases (tables.size - done, batch_size)
-    invariant done <= tables.size and batch_size >= 1
-    invariant composed.is_composed_of(tables[..done]) and max_weight.allows(composed.weight())
-
-    batch = tables[done..].first_items(batch_size)
-    if batch is [only] {
-      var work = Budget.unlimited
-      composed = composed.then_within(only, max_weight, edit work)
-      batch_size = 2
-    } else {
-      granted = Size(min(batch_work_ratio * work_to_copy(composed.mapping), Size.max_items()))
-      var to_join = Budget.left(granted), to_add = Budget.left(granted)
-      composed = composed.then_batch(batch, max_weight, edit to_join, edit to_add) catch _ {
-        batch_size = batch.size / 2
-        continue
-      }
-
-      if to_join.covers(granted / 2) { batch_size = 2 * batch.size }
-    }
-
-    prove every at in 0..char_count {
-      composed.image(at) == output_in_order(tables[..done + batch.size], [at])
-    } by {
-      parts_run_in_order(tables[..done + batch.size], done, [at])
-    }
-
-    done += batch.size
-  }
-
-  prove every text: Text {
-    composed.output(spelling(text)) == output_in_order(tables, spelling(text))
-  } by {
-    composed.composes_texts(tables, spelling(text))
-  }
-
-  composed
-}
-
-// A lower ratio makes ordinary lists slower, and a higher one wastes more on a batch that fails.
-const batch_work_ratio = 3
-
-// Joins the batch's neighbors, in rounds that each halve it, and adds the one table that's left.
-fn Table.then_batch(
-  self,
-  batch: [Table],
-  max_weight: Budget,
-  edit to_join: Budget,
-  edit to_add: Budget,
-) -> Table fails OverBudget {
-  proved require batch.size > 0 and max_weight.covers(1)
-  claim if succeeds { max_weight.allows(result.weight()) }
-  claim if succeeds {
-    every at in 0..char_count { result.image(at) == output_in_order(batch, @image(at)) }
-  }
-
-  var groups = joined_in_pairs(batch, max_weight, edit to_join)
-  while groups.size > 1 {
-    invariant groups.size > 0 and do_the_same(groups, batch)
-
-    groups = joined_in_pairs(groups, max_weight, edit to_join)
-  }
-
-  prove every at in 0..char_count {
-    groups[0].output(@image(at)) == output_in_order(batch, @image(at))
-  } by {
-    groups[0].composes_texts(batch, @image(at))
-  }
-
-  @then_within(groups[0], max_weight, edit to_add)
-}
-
-fn joined_in_pairs(tables: [Table], max_weight: Budget, edit work: Budget) -> List<Table>
-    fails OverBudget {
-  proved require max_weight.covers(1)
-  claim if succeeds {
-    result.size == tables.size.ceil_div(2) and do_the_same(result, tables)
-  }
-
-  var pairs = List<Table>(), done: Size = 0
-  while done < tables.size {
-    invariant done == min(2 * pairs.size, tables.size) and pairs.size == done.ceil_div(2)
-    invariant do_the_same(pairs, tables[..done])
-
-    // A plain copy of the odd one out wouldn't be paid for.
-    end = min(done + 2, tables.size)
-    pair = if tables.get(done + 1) is some(next) {
-      tables[done].then_within(next, max_weight, edit work)
-    } else {
-      Table.identity().then_within(tables[done], max_weight, edit work)
-    }
-
-    prove every at in 0..char_count {
-      pair.image(at) == output_in_order(tables[done..end], [at])
-    } by {
-      unfold output_in_order(tables[done..end], [at]) 3
-    }
-
-    proof pair_does_the_same(pairs, pair, tables[..end], done)
-    pairs.push(pair)
-    done = end
-  }
-
-  pairs
 }
 
 // Returns the characters that each become exactly `text`, as the fewest ranges, in order. That
@@ -381,57 +241,6 @@ pub spec fn outgrow(tables: [Table], limit: Int) -> Bool {
       if table.is_composed_of(tables[..count]) { table.weight() > limit }
     }
   }
-}
-
-spec fn do_the_same(a: [Table], b: [Table]) -> Bool {
-  every at in 0..char_count { output_in_order(a, [at]) == output_in_order(b, [at]) }
-}
-
-proof fn pair_does_the_same(pairs: [Table], pair: Table, tables: [Table], done: Int) {
-  require 0 <= done <= tables.size and do_the_same(pairs, tables[..done])
-  require pair.is_composed_of(tables[done..])
-  claim do_the_same(pairs + [pair], tables)
-
-  prove every at in 0..char_count {
-    output_in_order(pairs + [pair], [at]) == output_in_order(tables, [at])
-  } by {
-    parts_run_in_order(tables, done, [at])
-    pair.composes_texts(tables[done..], output_in_order(pairs, [at]))
-  }
-}
-
-// What holds for each character holds for a whole text.
-proof fn Table.composes_texts(self, tables: [Table], text: [Int]) {
-  require @is_composed_of(tables)
-  claim @output(text) == output_in_order(tables, text)
-
-  if text.last() is some(last) {
-    @composes_texts(tables, text[..text.size - 1])
-    outputs_are_joined(tables, text[..text.size - 1], [last])
-    other_numbers_are_left_alone(tables, last)
-  } else {
-    outputs_are_joined(tables, [], [])
-  }
-}
-
-proof fn other_numbers_are_left_alone(tables: [Table], at: Int) {
-  claim 0 <= at < char_count or output_in_order(tables, [at]) == [at]
-
-  if tables.size > 0 { other_numbers_are_left_alone(tables[..tables.size - 1], at) }
-}
-
-proof fn outputs_are_joined(tables: [Table], a: [Int], b: [Int]) {
-  claim output_in_order(tables, a + b) == output_in_order(tables, a) + output_in_order(tables, b)
-
-  if tables.size > 0 { outputs_are_joined(tables[..tables.size - 1], a, b) }
-}
-
-proof fn parts_run_in_order(tables: [Table], at: Int, text: [Int]) {
-  require 0 <= at <= tables.size
-  claim output_in_order(tables, text)
-    == output_in_order(tables[at..], output_in_order(tables[..at], text))
-
-  if at < tables.size { parts_run_in_order(tables[..tables.size - 1], at, text) }
 }
 
 // A table that settles every character settles every text.
