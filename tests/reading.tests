@@ -143,6 +143,21 @@ test "a CR may be added just before an LF, and nowhere else" {
   }
 }
 
+test "a comment can't start directly after a replacement's closing quote" {
+  line = each(`replace '↑' with "<a href="#top">"`, `replace 'x' with "a"#why`)
+  expect Table.parse("{line}\nend") fails :unreadable(1)
+}
+
+test "elsewhere a comment needs no space before it" {
+  text = """
+    replace 'x' with "#a" # the "a"
+    delete '"'#why
+    replace 'y' with [U+0062]#why
+    end#done
+    """
+  expect Table.parse(text).apply(`x"y`) == "#ab"
+}
+
 test "a rule or a keyword after end is unreadable" {
   after = each("delete 'b'\nend\n", "delete 'z'..'a'", "then", "end")
   expect Table.parse("delete 'a'\nend\n{after}") fails :unreadable(3)
