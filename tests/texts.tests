@@ -132,3 +132,15 @@ test "a line with a character added, changed or lost reads as the model says" {
     }
   }
 }
+
+// After a quote and a blank, nothing can tell the rest of a replacement from a comment.
+test "what's typed between quotes is read whole or refused, unless a blank follows a quote" {
+  parts = ["", "a", " ", `"`, "'", "#", `\`]
+  typed = "{each(parts)}{each(parts)}{each(parts)}{each(parts)}"
+  text = "replace 'x' with \"{typed}\"\nend"
+  if not typed.has('"') {
+    expect Table.parse(text).apply("x") == typed
+  } else if not typed.contains(`" `) {
+    expect Table.parse(text) fails :unreadable(1)
+  }
+}
