@@ -1,10 +1,7 @@
 # Notes
 
 ## Open questions about the spec
-- **How should a replacement with a double quote in it be written?** It's printable ASCII, which
-  is meant to go in quotes. But quotes have no escapes, so `"a"b"` would be unreadable, and `"a"#b"`
-  would silently read as just `a`. We keep rule 8, and write such a replacement wholly in brackets,
-  also when its rule is printed by itself. The alternative is an escape, which would change reading.
+None.
 
 ## Rules that must always hold
 1. A pass does to each character what I declared, and leaves every other character alone.
@@ -31,6 +28,7 @@
     passes one at a time, first to last.
 15. No short text uses up the memory when it's read. One whose table weighs more than its allowance
     is refused as too large, and one that stays within it after every pass never is.
+16. A line with a `#` directly after a replacement's closing double quote is never accepted.
 
 ## Other rules
 - A shift pairs the nth character of its range with the nth character from its target, and the
@@ -46,4 +44,4 @@
   one of them.
 - A line that's unreadable is reported as that, even if its range is also backward or its shift too
   far. That includes a rule after `end`.
-- A comment needs no space before it, but a quote or a bracket does: `with"ss"` is unreadable.
+- A quote or a bracket needs a space before it: `with"ss"` is unreadable.

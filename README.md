@@ -98,9 +98,12 @@ A line is blank, or one of these, with its keywords in lower case:
 - RANGE is CHAR, or `CHAR..CHAR` without spaces around the dots.
 - TEXT is `U+` codes in brackets, as in `[U+0073 U+0073]`, or characters between double quotes, as
   in `"ss"`. Either may be empty.
-- Quotes have no escapes, and hold no CR or LF. A quoted TEXT holds no double quote.
+- Quotes have no escapes, and hold no CR or LF. So `"\n"` is a backslash and an n, and a quoted
+  TEXT holds no double quote. Write a replacement that has one in brackets.
 - Spaces or tabs separate words, and are also allowed at either end of a line and just inside
   brackets. Outside quotes, `#` begins a comment that runs to the line's end.
+- A `#` directly after a TEXT's closing double quote makes the line unreadable. Elsewhere a comment
+  needs no space before it. Note that `"a" #b"` is still `a` and a comment.
 - Lines end in LF or CRLF, and the last needs neither. A CR that isn't directly followed by an LF
   makes its line unreadable, even in a comment. A byte order mark at the very start is ignored.
 

@@ -136,7 +136,9 @@ fn read_text(edit rest: Str) -> Text? {
   if not accept(edit rest, "\"") { return none }
   (quoted, after) = rest.cut('"')
   rest = try after
-  quoted
+
+  // In `"<a href="#top">"`, the rest of the replacement would be lost as a comment.
+  if rest.starts_with("#") { none } else { quoted }
 }
 
 // Reads from just after an opening bracket to just after the closing one.

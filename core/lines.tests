@@ -20,7 +20,7 @@ test "a code has four to six digits, and may be next to the surrogates" {
 test "quotes hold anything but a line ending, and have no escapes" {
   char = each('\'', '"', '#', ' ', '\t', '.', '\\', '\0', '\u{85}', '\u{2028}', '\u{feff}', '😀')
   expect Line.parse("shift '{char}'..'{char}' to '{char}'") == :rule(Rule.shift(char, char, char))
-  expect Line.parse(`replace 'a' with " # '\n\"#"`) == :rule(Rule.replace('a', 'a', ` # '\n\`))
+  expect Line.parse(`replace 'a' with " # '\n\" #"`) == :rule(Rule.replace('a', 'a', ` # '\n\`))
 }
 
 test "a text may be empty, and have blanks just inside its brackets" {

@@ -51,7 +51,7 @@ test "a text that lost more than its last LF is refused" {
 }
 
 test "a text may have a byte order mark, CRLF, tabs, and anything in quotes" {
-  text = "\u{feff}replace '#' with \"# '\"#why\r\n\tshift ''' to '\"' \r\ndelete ' '\r\n"
+  text = "\u{feff}replace '#' with \"# '\" #why\r\n\tshift ''' to '\"' \r\ndelete ' '\r\n"
     + "replace '.'..'.' with [ U+002e\tU+01F600 ]\r\nend"
   expect Table.parse_passes(text).size == 1
   expect Table.parse(text).apply("a #'.") == "a# '\".😀"

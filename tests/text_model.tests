@@ -9,7 +9,7 @@ pub type Statement = nothing | rule(Rule) | keyword(Text)
 // Returns none if the line is unreadable.
 pub fn statement_of(line: Str) -> Statement? {
   if line.char_list().has('\r') { return none }
-  match words_of(line.char_list()) {
+  match try words_of(line.char_list()) {
     [] => :nothing
     ["then"] => :keyword("then")
     ["end"] => :keyword("end")
@@ -20,8 +20,9 @@ pub fn statement_of(line: Str) -> Statement? {
   }
 }
 
-// Blanks and comments don't count inside quotes or brackets.
-fn words_of(chars: [Char]) -> List<Text> {
+// Blanks and comments don't count inside quotes or brackets. Returns none if a comment touches a
+// word that ends in a double quote.
+fn words_of(chars: [Char]) -> List<Text>? {
   var words = List<Text>(), word = "", at = 0
   while chars.get(at) is some(char) and char != '#' {
     after = chars[at + 1..]
@@ -41,6 +42,7 @@ fn words_of(chars: [Char]) -> List<Text> {
     at += size
   }
 
+  if at < chars.size and word.ends_with(`"`) { return none }
   (words + [word]).filter(each => each != "")
 }
 

@@ -109,6 +109,7 @@ const samples: List<Text> = [
   "shift 'a'..U+007a to ''' #'",
   "\tshift U+D7FF..U+0E000 to U+10FFFE",
   `replace '"'..'#' with "a #'ß"#"`,
+  `replace '"'..'#' with "a #'ß" #"`,
   "replace U+00DF with [ U+0073\tU+01F600] ",
   "replace ' ' with []",
   "delete '.'..'.'",
