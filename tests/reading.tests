@@ -143,6 +143,19 @@ test "a CR may be added just before an LF, and nowhere else" {
   }
 }
 
+test "Unicode's other line breaks make their line unreadable, and start no new one" {
+  char = each('\u{b}', '\u{c}', '\u{85}', '\u{2028}', '\u{2029}')
+  expect Table.parse("# note{char}delete 'a'\nend") fails :unreadable(1)
+  expect Table.parse("replace 'a' with \"b{char}\"\nend") fails :unreadable(1)
+  expect Table.parse("delete 'b'\ndelete '{char}'\nend") fails :unreadable(2)
+  expect Table.parse("end\n# done{char}") fails :unreadable(2)
+}
+
+// In UTF-8, Å ends as U+0085 does, and … starts as U+2028 does.
+test "a line break may be named by its code, and characters with similar bytes are allowed" {
+  expect Table.parse("delete U+2028..U+2029 # Å\ndelete '…'\nend").apply("a\u{2028}…b") == "ab"
+}
+
 test "a comment can't start directly after a replacement's closing quote" {
   line = each(`replace '↑' with "<a href="#top">"`, `replace 'x' with "a"#why`)
   expect Table.parse("{line}\nend") fails :unreadable(1)
