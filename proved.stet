@@ -244,11 +244,16 @@ pub fn a_cr_without_an_lf_is_never_accepted(text: Str, at: Size) -> Bool {
   claim result
 
   proof reading.a_lone_cr_stays_in_its_line(text, at)
-  _ = Table.parse_passes(text) catch _ {
-    _ = Table.parse(text) catch _ { return true }
-  }
+  is_refused(text)
+}
 
-  false
+// Apart from CR and LF, these are all the characters at which Unicode says that a line must break.
+pub fn no_other_line_break_is_ever_accepted(text: Str, line_break: Str) -> Bool {
+  require line_break is "\u{b}" | "\u{c}" | "\u{85}" | "\u{2028}" | "\u{2029}"
+  require text.contains(line_break)
+  claim result
+
+  is_refused(text)
 }
 
 // Each pass of an accepted text would be accepted in code too, and make an equal table.
@@ -276,6 +281,14 @@ pub fn no_line_is_skipped(text: Str, at: Size, char: Char) -> Bool {
   alone = result_for(Table.new([rule]), char)
   proof spelling_tells_texts_apart(together, alone)
   together == alone
+}
+
+fn is_refused(text: Str) -> Bool {
+  _ = Table.parse_passes(text) catch _ {
+    _ = Table.parse(text) catch _ { return true }
+  }
+
+  false
 }
 
 fn reads_as(text: Str, table: Table) -> Bool {
