@@ -23,7 +23,8 @@ None.
 11. Writing, and reading the list of passes, take time in step with the text's length, however wide
     the ranges or long the lines.
 12. A written table lists the table's rules in order, and holds nothing but printable ASCII and LFs.
-13. A text with a CR that isn't directly followed by an LF is never accepted.
+13. A text with a CR that isn't directly followed by an LF is never accepted. Nor is one with
+    U+000B, U+000C, U+0085, U+2028 or U+2029.
 14. Composing a list, in code or from a text, never costs far more time or memory than adding its
     passes one at a time, first to last.
 15. No short text uses up the memory when it's read. One whose table weighs more than its allowance

@@ -98,14 +98,17 @@ A line is blank, or one of these, with its keywords in lower case:
 - RANGE is CHAR, or `CHAR..CHAR` without spaces around the dots.
 - TEXT is `U+` codes in brackets, as in `[U+0073 U+0073]`, or characters between double quotes, as
   in `"ss"`. Either may be empty.
-- Quotes have no escapes, and hold no CR or LF. So `"\n"` is a backslash and an n, and a quoted
+- Quotes have no escapes, and hold no line break. So `"\n"` is a backslash and an n, and a quoted
   TEXT holds no double quote. Write a replacement that has one in brackets.
 - Spaces or tabs separate words, and are also allowed at either end of a line and just inside
   brackets. Outside quotes, `#` begins a comment that runs to the line's end.
 - A `#` directly after a TEXT's closing double quote makes the line unreadable. Elsewhere a comment
   needs no space before it. Note that `"a" #b"` is still `a` and a comment.
-- Lines end in LF or CRLF, and the last needs neither. A CR that isn't directly followed by an LF
-  makes its line unreadable, even in a comment. A byte order mark at the very start is ignored.
+- Lines end in LF or CRLF, and the last needs neither. A byte order mark at the very start is
+  ignored.
+- A CR that isn't directly followed by an LF starts no new line. It makes its line unreadable, even
+  in a comment or in quotes. So do U+000B, U+000C, U+0085, U+2028 and U+2029, at which some editors
+  break a line. Rules may name all of these by their codes.
 
 A written table holds only printable ASCII (U+0020 to U+007E) and LFs. A replacement that's all
 printable ASCII is written in quotes, unless it has a double quote, which quotes can't hold. Any
@@ -185,7 +188,8 @@ Writing:
   any shorter, it's refused.
 
 Reading:
-- A text with a CR that isn't directly followed by an LF is never accepted.
+- A text with a CR that isn't directly followed by an LF is never accepted. Nor is one with U+000B,
+  U+000C, U+0085, U+2028 or U+2029.
 - `Table.parse` gives the same output as the passes from `Table.parse_passes` run in order.
 - A table from `Table.parse` is within its text's allowance. A text is refused as too large only if
   it has no other problem, and the table so far is over the allowance after some pass.

@@ -248,11 +248,12 @@ pub fn a_cr_without_an_lf_is_never_accepted(text: Str, at: Size) -> Bool {
 }
 
 // Apart from CR and LF, these are all the characters at which Unicode says that a line must break.
-pub fn no_other_line_break_is_ever_accepted(text: Str, line_break: Str) -> Bool {
+pub fn no_other_line_break_is_ever_accepted(text: Str, line_break: Str, at: Size) -> Bool {
   require line_break is "\u{b}" | "\u{c}" | "\u{85}" | "\u{2028}" | "\u{2029}"
-  require text.contains(line_break)
+  require text.bytes.slice(at, at + line_break.size) == some(line_break.bytes)
   claim result
 
+  proof reading.a_part_stays_in_its_line(text, line_break, at)
   is_refused(text)
 }
 

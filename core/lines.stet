@@ -23,20 +23,31 @@ pub fn Line.parse(text: Str) -> Line {
 
   claim if text == "end" { result is :end }
   claim if result is :end { text.trim_start_chars(blanks).starts_with("end") }
-  claim if text.has('\r') { result is :unreadable }
+  claim if has_line_break(text) { result is :unreadable }
 
   // Nothing is passed over but blanks and a comment.
   claim (result is :blank)
-    == (not text.has('\r')
+    == (not has_line_break(text)
       and text.bytes.first_where(byte => byte is not ' ' | '\t') is none | some('#'))
 
-  // Some editors show what follows a CR as a line of its own, so not even a comment may hold one.
-  if text.has('\r') { return :unreadable }
+  // Some editors show what follows such a break as a new line, so not even a comment may hold one.
+  if has_line_break(text) { return :unreadable }
 
   var rest = text.trim_start_chars(blanks)
   line = read_line(edit rest) else return :unreadable
   rest = rest.trim_start_chars(blanks)
   if rest.is_empty() or rest.starts_with("#") { line } else { :unreadable }
+}
+
+fn has_line_break(text: Str) -> Bool {
+  claim if printed.is_printable(text) { not result }
+
+  text.has('\r')
+    or text.contains("\u{b}")
+    or text.contains("\u{c}")
+    or text.contains("\u{85}")
+    or text.contains("\u{2028}")
+    or text.contains("\u{2029}")
 }
 
 fn read_line(edit rest: Str) -> Line? {

@@ -17,8 +17,8 @@ test "a code has four to six digits, and may be next to the surrogates" {
   expect Line.parse("delete U+000000..U+10FFFF") == :rule(Rule.delete('\0', '\u{10ffff}'))
 }
 
-test "quotes hold anything but a line ending, and have no escapes" {
-  char = each('\'', '"', '#', ' ', '\t', '.', '\\', '\0', '\u{85}', '\u{2028}', '\u{feff}', '😀')
+test "quotes hold anything but a line break, and have no escapes" {
+  char = each('\'', '"', '#', ' ', '\t', '.', '\\', '\0', 'Å', '…', '\u{feff}', '😀')
   expect Line.parse("shift '{char}'..'{char}' to '{char}'") == :rule(Rule.shift(char, char, char))
   expect Line.parse(`replace 'a' with " # '\n\" #"`) == :rule(Rule.replace('a', 'a', ` # '\n\`))
 }
@@ -36,6 +36,8 @@ test "a line that's nearly right is unreadable" {
     "delete",
     "delete 'a",
     "delete '\r'",
+    "delete '\u{85}'",
+    "delete '\u{2028}'",
     "delete 'e\u{301}'",
     "delete 'a'..",
     "delete 'a'...'z'",

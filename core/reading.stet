@@ -235,3 +235,17 @@ pub proof fn a_lone_cr_stays_in_its_line(text: [u8], at: Int) {
   end = text.find_or_end('\n')
   if end < at { a_lone_cr_stays_in_its_line(text[end + 1..], at - (end + 1)) }
 }
+
+pub proof fn a_part_stays_in_its_line(text: [u8], part: [u8], at: Int) {
+  require part.size > 0 and not part.has('\r') and not part.has('\n')
+  require 0 <= at <= text.size - part.size and text[at..at + part.size] == part
+  claim any line in text.line_list() { line.contains(part) }
+
+  end = text.find_or_end('\n')
+  if end < at {
+    a_part_stays_in_its_line(text[end + 1..], part, at - (end + 1))
+  } else {
+    prove at + part.size <= end and text[at + part.size - 1] != '\r'
+    prove text.line_list()[0][at..at + part.size] == part
+  }
+}

@@ -8,7 +8,7 @@ pub type Statement = nothing | rule(Rule) | keyword(Text)
 
 // Returns none if the line is unreadable.
 pub fn statement_of(line: Str) -> Statement? {
-  if line.char_list().has('\r') { return none }
+  if line.char_list().any(char => Int(char) is 0xb..=0xd | 0x85 | 0x2028 | 0x2029) { return none }
   match try words_of(line.char_list()) {
     [] => :nothing
     ["then"] => :keyword("then")

@@ -119,8 +119,9 @@ const samples: List<Text> = [
 
 // What a slip puts in: the format's own characters, some that are easily taken for them, or
 // nothing.
-const slips: List<Text> =
-  [""] + " \t\r'\"#.[]Uu+-_018DFfGß😀\0\u{b}\u{c}\u{a0}\u{feff}".char_list().map(char => "{char}")
+const slips: List<Text> = [""]
+  + " \t\r'\"#.[]Uu+-_018DFfGß😀\0\u{b}\u{c}\u{85}\u{a0}\u{2028}\u{2029}\u{feff}".char_list()
+    .map(char => "{char}")
 
 test "a line with a character added, changed or lost reads as the model says" {
   chars = each(samples).char_list().map(char => "{char}")
