@@ -13,7 +13,7 @@ None.
    tables are equal only if no text tells them apart.
 6. When I ask which characters lead to a result, none is missed and none is wrong.
 7. A table has the fewest ranges that cover just the characters it changes, and a wide range costs
-   no more than a narrow one.
+   no more than a narrow one, unless passes cut it into many.
 8. Any table, however large, reads back as an equal table once written, and equal tables are written
    identically. A written text that was cut short never reads as a different table.
 9. An accepted text does exactly what its passes would do if declared in code and run in order. No

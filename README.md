@@ -145,19 +145,36 @@ text's *allowance* is 10,000,000 characters, or its own length in bytes if that'
 The allowance doesn't limit time. `Table.parse_passes`, `then` and `Table.compose` have no limit.
 
 ## Size and speed
-On the machine that it was written on, a typical table is applied to
-English at about 600 MB/s, and to mixed scripts at about 280 MB/s. On a table with a separate rule
-for all 1,112,064 characters, each call takes under half a second. `Table.compose` takes a tenth of
-a second for 32,000 small passes, so use it for a long list, and not `then` in a loop.
+These were measured on one shared machine, by test/full_size.stet and test/runaways.stet. Other
+inputs of the same size can take longer.
+
+| Call | Input | Time |
+|-|-|-|
+| `apply` | A table from six cleanup rules, on 100 MB of English | 0.15 to 0.3 s |
+| `apply` | The same, on 100 MB of mixed scripts | 0.25 to 0.4 s |
+| Any one call | The table that reverses all 1,112,064 characters, with a rule for each | up to 0.4 s |
+| `then` | A random shuffle of all the characters, with itself | 1 to 1.6 s |
+| `Table.compose` | 32,000 passes that each delete one character | 0.1 s |
+| `Table.compose` | 2,000 passes that each turn a into ab and b into cd, and delete c and d | 1 to 3 ms |
+| `Table.compose` | Those, after a pass that turns each of U+0080..U+FFFF into its `&#N;` | 0.1 s |
+| `Table.compose` | 100,000 rules that lead to one text of 100,000 characters, and merge into one | 5 to 7 s |
+| `Table.compose` | 5,000 rules that lead to one text of 5,000 characters, and don't merge | 0.2 s |
+| `Table.compose` | 19 passes that each fold U+10000..U+10FFFF in half once more | 0.15 s |
+| `Table.compose` | Those 19 folds, 20 times over | 2.5 s |
+
+Use `Table.compose` for a long list. `then` in a loop goes through the whole table so far for each
+pass, and takes 14 s for the 2,000 passes after `&#N;`. At worst, `Table.compose` takes a few times
+the loop's time and memory.
 
 Writing and `Table.parse_passes` take time in step with the text's length, apart from sorting each
 pass's rules. `Table.parse` then composes the passes.
 
-Expansions can make composing cost more:
+What composing costs depends on the table so far, which can be far larger than its passes:
+- Passes can cut a wide range into many. The 19 folds make 524,287 rules.
 - A table holds each replacement in full, so passes that expand one another's output multiply their
-  lengths. That text may be built even if another pass deletes it.
-- A replacement is copied for each rule that leads to it. 100,000 rules that lead to one of 100,000
-  characters take 3 seconds.
+  lengths. That text may be built even if a later pass deletes it.
+- A replacement is copied for each rule that leads to it, and rules that don't merge each keep their
+  copy, at 8 bytes a character. The 5,000 rules above take 200 MB.
 
 ## What's proved
 These hold for every table and every text. proved.stet states most of them.
@@ -212,13 +229,14 @@ Running:
 ### Where the proofs stop
 - They trust the standard library's own code.
 - A step is one turn of a call's main loop, and its limit is that loop's `decreases` line. The
-  limits don't cover the work inside a step, such as copying a long replacement, or how often
-  `Table.compose` calls `then`.
+  limits don't cover the work inside a step, such as copying a long replacement, or how many pairs of
+  tables `Table.compose` composes.
 - Nothing says which conflict is reported when a pass has several.
 
 ## What's only tested
-- That a whole call costs no more for wide ranges. test/wide_ranges.stet times each kind of call on
-  them, and fails if one takes over a fiftieth of the time needed to visit every character.
+- That a whole call costs no more for wide ranges, unless passes cut them into many.
+  test/wide_ranges.stet times each kind of call on them, and fails if one takes over a fiftieth of
+  the time needed to visit every character.
 - That a call doesn't take the square of its input's size, apart from the cases under "Size and
   speed". test/growth.stet times each kind of call as the rules, the passes or a replacement grow.
 - That `Table.compose` never costs far more than `then` in a loop. test/against_a_loop.stet compares
@@ -231,8 +249,10 @@ Running:
   with a second reader, on sample lines with one character added, changed or lost. For a single
   line, two things are proved: it counts as blank only if it's blank or a comment, and a rule that
   an earlier version saved reads as the same rule.
+- That a `#` directly after a replacement's closing double quote is refused.
 - How problems are printed.
 
 The tests also compare the calls with a model that works a character at a time, and run the package
 at full size. That run checks its answers and prints its times, so the speeds under "Size and speed"
-are measurements, which no test enforces. None of the promises above rests on a check at run time.
+are measurements, which no test enforces. The allowance is checked on every call of `Table.parse`.
+No other promise above rests on a check at run time.

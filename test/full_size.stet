@@ -1,6 +1,8 @@
-// Runs the package on long texts and on a table with a rule for every character, and times it.
+// Runs the package on long texts, the largest tables and costly lists of passes, and times it.
 
 import charmap { Range, Rule, Table }
+import random
+import ./inputs { folds, scattered, tables_of }
 
 fn timed<T, E>(label: Str, work: fn() -> T fails E) -> T fails E {
   start = Clock.monotonic()
@@ -35,13 +37,19 @@ fn time_texts() {
   }
 }
 
-// Reversing all the characters takes a rule for each, since no two can be merged.
-fn time_largest_tables() {
-  var chars = List<Char>(), text = ""
-  for code in 0..=0x10_ffff {
+fn chars_from(first: Int, last: Int) -> List<Char> {
+  var chars = List<Char>()
+  for code in first..=last {
     if Char.of(u32(code)) is some(char) { chars.push(char) }
   }
 
+  chars
+}
+
+// Reversing all the characters takes a rule for each, since no two can be merged.
+fn time_largest_tables() {
+  chars = chars_from(0, 0x10_ffff)
+  var text = ""
   for char in chars { text.push_char(char) }
 
   var pass = List<Rule>()
@@ -91,8 +99,49 @@ fn time_longest_lines() {
   time_round_trip("one that ends in an accent", accented, 2, "replace U+0061 with [{codes}U+00E9]")
 }
 
+fn time_shuffle() {
+  chars = chars_from(0, 0x10_ffff)
+  var targets = copy chars, rng = random.new(1)
+  rng.shuffle(edit targets)
+  shuffle = Table.new(List.filled_by(chars.size, n => Rule.shift(chars[n], chars[n], targets[n])))
+  twice = timed("compose a random shuffle with itself", () => shuffle.then(shuffle))
+  if twice.apply("abc") != shuffle.apply(shuffle.apply("abc")) { panic("wrong table") }
+}
+
+fn time_list(name: Str, passes: [List<Rule>], rule_count: Int) {
+  tables = tables_of(passes)
+  table = timed("compose {name}", () => Table.compose(tables))
+  if table.rules().size != rule_count { panic("wrong table for {name}") }
+}
+
+fn time_costly_lists() {
+  entities = chars_from(0x80, 0xffff).map(char => Rule.replace(char, char, "&#{Int(char)};"))
+  expansion: List<Rule> = [
+    Rule.replace('a', 'a', "ab"),
+    Rule.replace('b', 'b', "cd"),
+    Rule.delete('c', 'd'),
+  ]
+  expansions = List.filled(2_000, expansion)
+  time_list("2,000 expansions", expansions, 2)
+  time_list("them after a table of entities", [entities] + expansions, 63_362)
+
+  to_a = chars_from(0x2_0000, 0x2_0000 + 99_999).map(char => {
+    Rule.shift(char, char, if Int(char) % 2 == 0 { 'a' } else { 'c' })
+  })
+
+  time_list("100,000 rules that merge", [to_a, [Rule.replace('a', 'c', "x".repeat(100_000))]], 2)
+
+  apart = scattered(0x2_0000, 5_000).map(char => Rule.shift(char, char, 'a'))
+  time_list("5,000 that don't", [apart, [Rule.replace('a', 'a', "x".repeat(5_000))]], 5_001)
+
+  time_list("19 folds", folds(19), 524_287)
+  time_list("them 20 times over", List.filled(20, folds(19)).join([]), 524_287)
+}
+
 fn main() {
   time_texts()
   time_largest_tables()
   time_longest_lines()
+  time_shuffle()
+  time_costly_lists()
 }
