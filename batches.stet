@@ -103,13 +103,15 @@ fn joined_in_pairs(tables: [Table], max_weight: Budget, edit work: Budget) -> Li
   var pairs = List<Table>(), done: Size = 0
   while done < tables.size {
     invariant done == min(2 * pairs.size, tables.size) and pairs.size == done.ceil_div(2)
+
+    // The pairs so far stand for the tables that they were made from.
     invariant do_the_same(pairs, tables[..done])
 
-    // A plain copy of the odd one out wouldn't be paid for.
     end = min(done + 2, tables.size)
     pair = if tables.get(done + 1) is some(next) {
       tables[done].then_within(next, max_weight, edit work)
     } else {
+      // A plain copy of the odd one out wouldn't be paid for.
       Table.identity().then_within(tables[done], max_weight, edit work)
     }
 
@@ -156,7 +158,6 @@ proof fn pair_does_the_same(pairs: [Table], pair: Table, tables: [Table], done: 
   prove every at in 0..char_count {
     output_in_order(pairs + [pair], [at]) == output_in_order(tables, [at])
   } by {
-    parts_run_in_order(tables, done, [at])
     pair.composes_texts(tables[done..], output_in_order(pairs, [at]))
   }
 }
@@ -170,8 +171,6 @@ proof fn Table.composes_texts(self, tables: [Table], text: [Int]) {
     @composes_texts(tables, text[..text.size - 1])
     outputs_are_joined(tables, text[..text.size - 1], [last])
     other_numbers_are_left_alone(tables, last)
-  } else {
-    outputs_are_joined(tables, [], [])
   }
 }
 

@@ -1,5 +1,5 @@
 // Proves what follows from a Mapping's spans being compact: no pass says the same in fewer rules,
-// and mappings that do the same have the same spans.
+// mappings that do the same have the same spans, and a part weighs no more than the whole.
 
 import ./mappings { Mapping }
 import ./ranks { char_count }
@@ -70,11 +70,9 @@ pub proof fn a_beginning_weighs_no_more(part: Mapping, whole: Mapping, bound: In
     first_spans_are_same(part, whole, bound, last)
     next_span_starts_no_later(part, whole, bound, last)
     next_span_starts_no_later(whole, part, bound, last)
-    span_gives_image(part, last, part.spans[last].start)
     span_gives_image(whole, last, part.spans[last].start)
     prove part.spans[..last] == whole.spans[..last]
     prove part.spans[last].action.weight() == whole.spans[last].action.weight()
-    prove part.weight() == whole.spans[..last + 1].sum(span => span.action.weight())
   }
 }
 

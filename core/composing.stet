@@ -138,7 +138,6 @@ fn translate(mapping: Mapping, text: [Rank], max_length: Budget, edit work: Budg
   var output = List<Rank>()
   for done, at in text {
     invariant output == mapping.text_image(text[..done])
-    invariant if old work is :unlimited { work is :unlimited }
 
     prove mapping.text_image(text)
       == mapping.text_image(text[..done + 1]) + mapping.text_image(text[done + 1..])

@@ -119,7 +119,6 @@ pub proof fn lines_outweigh_their_rules(rules: [Rule]) {
     if last.change is :replace(text) {
       codes_take_bytes(utf8_chars(text))
       characters_take_bytes(text)
-      prove utf8_chars(text).size <= printed_replacement(text).size
     }
   }
 }

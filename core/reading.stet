@@ -244,8 +244,5 @@ pub proof fn a_part_stays_in_its_line(text: [u8], part: [u8], at: Int) {
   end = text.find_or_end('\n')
   if end < at {
     a_part_stays_in_its_line(text[end + 1..], part, at - (end + 1))
-  } else {
-    prove at + part.size <= end and text[at + part.size - 1] != '\r'
-    prove text.line_list()[0][at..at + part.size] == part
   }
 }

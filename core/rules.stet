@@ -172,8 +172,6 @@ pub fn rules_of(mapping: Mapping) -> List<Rule> {
   var rules = List<Rule>()
   for index, span in mapping.spans {
     invariant rules.size == index and every i in 0..index { stands_for(mapping.spans[i], rules[i]) }
-    invariant rules.sum(rule => rule.weight())
-      == mapping.spans[..index].sum(each => each.action.weight())
 
     rules.push(rule_of(span))
   }
