@@ -27,10 +27,13 @@ test "a composed table gives the model's text" (zone: Zone, sketches: [List<Sket
   }
 }
 
+// Each pass may double a replacement, and composing in code has no limit.
+type FewPasses = List<Sketch?> where it.size <= 14
+
 // The large first table lets the batches grow, and a large pass among the others makes them shrink.
-test "a list of any length composes to the same table as adding its passes in turn" (
+test "a list composes to the same table as adding its passes in turn" (
   zone: Zone,
-  sketches: List<Sketch?>,
+  sketches: FewPasses,
 ) {
   large = Table.new([Rule.replace('m', 'm', ".".repeat(200))])
   larger = Table.new([Rule.replace('m', 'm', ".".repeat(2_000))])
