@@ -1,13 +1,44 @@
-// A slow reader of one line, written from the format's description. Unlike the package's, it splits
-// the line into words first, and then looks at whole words. It uses none of the package's
-// functions.
+// A slow reader, written from the format's description. Unlike the package's, it splits each line
+// into words first, and then looks at whole words. Of the package's functions it uses only
+// `Table.new`, since a pass in a text has to do what it would do in code.
 
-import charmap { Change, Range, Rule }
+import charmap { Change, Conflict, Range, Rule, Table, TextProblem }
 
-pub type Statement = nothing | rule(Rule) | keyword(Text)
+type Statement = nothing | rule(Rule) | keyword(Text)
+
+// Says what a text should read as, or why it should be refused. Each pass is declared in code.
+pub fn expected_passes(lines: [Text]) -> List<Table> fails TextProblem {
+  var passes: List<List<(Size, Rule)>> = [[]], has_end = false
+  for at, line in lines {
+    statement = statement_of(line) else fail :unreadable(at + 1)
+    if has_end and statement != :nothing { fail :unreadable(at + 1) }
+    if statement == :keyword("end") { has_end = true }
+    if statement == :keyword("then") { passes.push([]) }
+    :rule(rule) = statement else continue
+    passes[passes.size - 1].push((at + 1, rule))
+    _ = Table.new([rule]) catch problem {
+      fail if problem is :backward_range(_) {
+        :backward_range(at + 1)
+      } else {
+        :shift_too_far(at + 1)
+      }
+    }
+  }
+
+  if not has_end { fail :missing_end }
+  var tables = List<Table>()
+  for pass in passes {
+    tables.push(Table.new(pass.map(((_, rule)) => rule)) catch problem {
+      :conflict(Conflict { earlier, later, char }) = problem else panic("each rule is valid")
+      fail :conflict(Conflict { earlier: pass[earlier].0, later: pass[later].0, char })
+    })
+  }
+
+  tables
+}
 
 // Returns none if the line is unreadable.
-pub fn statement_of(line: Str) -> Statement? {
+fn statement_of(line: Str) -> Statement? {
   if line.char_list().any(char => Int(char) is 0xb..=0xd | 0x85 | 0x2028 | 0x2029) { return none }
   match try words_of(line.char_list()) {
     [] => :nothing
