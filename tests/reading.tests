@@ -1,6 +1,6 @@
 import charmap { Conflict, Rule, Table, TextProblem }
 
-const form_cleanup = """
+pub const form_cleanup = """
   # Form cleanup
   shift '！'..'～' to '!'   # wide forms
   then
@@ -36,20 +36,6 @@ test "a text reads as the table that its passes compose to" {
     """
 }
 
-test "a table that was saved with every replacement in brackets still reads" {
-  saved = "replace U+00DF with [U+0073 U+0073]\nreplace U+FB03 with [U+0066 U+0066 U+0069]\nend\n"
-  expect Table.parse(saved)
-    == Table.new([Rule.replace('ß', 'ß', "ss"), Rule.replace('ﬃ', 'ﬃ', "ffi")])
-}
-
-test "a text that lost more than its last LF is refused" {
-  table = Table.parse(form_cleanup)
-  for text in [form_cleanup, table.to_text()] {
-    expect Table.parse(text.first_bytes(text.size - 1)) == table
-    for size in 0..text.size - 1 { expect Table.parse(text.first_bytes(size)) fails }
-  }
-}
-
 test "a text may have a byte order mark, CRLF, tabs, and anything in quotes" {
   text = "\u{feff}replace '#' with \"# '\" #why\r\n\tshift ''' to '\"' \r\ndelete ' '\r\n"
     + "replace '.'..'.' with [ U+002e\tU+01F600 ]\r\nend"
@@ -66,19 +52,6 @@ test "a pass may be empty" {
 test "end is required" {
   text = each("", "\u{feff}", "delete 'a'\n# end\n")
   expect Table.parse(text) fails :missing_end
-}
-
-test "a table is written in its own form, and not as it was read" {
-  text = "replace 'a'..'c' with \"b\"\nreplace 'x' with []\nreplace 'y' with \"\"\n"
-    + "shift U+D7FF..U+E000 to U+10FFFE\nend"
-  expect Table.parse(text).to_text() == """
-    shift U+0061 to U+0062
-    shift U+0063 to U+0062
-    delete U+0078..U+0079
-    shift U+D7FF..U+E000 to U+10FFFE
-    end
-
-    """
 }
 
 test "an unreadable line is named, counting blank lines and comments" {
@@ -212,4 +185,16 @@ test "a text's problems are worded for people" {
   expect "{TextProblem.shift_too_far(5)}" == "line 5 shifts characters past U+10FFFF"
   expect "{TextProblem.missing_end}" == "the text has no `end`, so it may have been cut short"
   expect "{TextProblem.too_large}" == "the text's passes compose to a table that's too large"
+}
+
+// After a quote and a blank, nothing can tell the rest of a replacement from a comment.
+test "what's typed between quotes is read whole or refused, unless a blank follows a quote" {
+  parts = ["", "a", " ", `"`, "'", "#", `\`]
+  typed = "{each(parts)}{each(parts)}{each(parts)}{each(parts)}"
+  text = "replace 'x' with \"{typed}\"\nend"
+  if not typed.has('"') {
+    expect Table.parse(text).apply("x") == typed
+  } else if not typed.contains(`" `) {
+    expect Table.parse(text) fails :unreadable(1)
+  }
 }

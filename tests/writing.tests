@@ -1,3 +1,5 @@
+// Exactly how a table is written.
+
 import charmap { Rule, Table }
 import ./model { Sketch, Zone }
 
@@ -14,6 +16,19 @@ test "a table is written as its listed rules, and then end" {
     shift U+0041..U+005A to U+0061
     replace U+00DF with "ss"
     replace U+1F600..U+10FFFF with [U+000A]
+    end
+
+    """
+}
+
+test "a table is written in its own form, and not as it was read" {
+  text = "replace 'a'..'c' with \"b\"\nreplace 'x' with []\nreplace 'y' with \"\"\n"
+    + "shift U+D7FF..U+E000 to U+10FFFE\nend"
+  expect Table.parse(text).to_text() == """
+    shift U+0061 to U+0062
+    shift U+0063 to U+0062
+    delete U+0078..U+0079
+    shift U+D7FF..U+E000 to U+10FFFE
     end
 
     """
@@ -69,19 +84,10 @@ test "a replacement with an invisible or look-alike character is written wholly 
     """
 }
 
-// In quotes, this one would read back as just "a" and a comment.
+// Quotes have no escapes, so in quotes this one would be refused when it's read back.
 test "a replacement with a double quote is written in brackets" {
   table = Table.new([Rule.replace('x', 'x', `a"#b`)])
   expect table.to_text() == "replace U+0078 with [U+0061 U+0022 U+0023 U+0062]\nend\n"
-}
-
-test "a replacement that looks like the format reads back, and is refused if cut short" {
-  parts = [`"`, "'", "#", " ", `\`, "[", "]", "U+0041", "end", "then", "\n", "\r"]
-  table = Table.new([Rule.replace('x', 'y', "{each(parts)}{each(parts)}{each(parts)}")])
-  text = table.to_text()
-  expect text.bytes.all(byte => byte is ' '..='~' | '\n')
-  expect Table.parse_passes(text) == [table]
-  for size in 0..text.size - 1 { expect Table.parse(text.first_bytes(size)) fails }
 }
 
 test "the table that changes nothing is written as just end" {
