@@ -1,4 +1,4 @@
-import charmap { Rule, Table }
+import charmap { Range, Rule, Table }
 import ./model { Sketch, Zone }
 
 test "later passes see the output of earlier ones" {
@@ -13,6 +13,24 @@ test "a deleted character isn't brought back" {
   double = Table.new([Rule.replace('a', 'b', "aa")])
   expect remove.then(double).apply("ab") == "aa"
   expect double.then(remove).apply("ab") == ""
+}
+
+test "escaping & after < escapes the first pass's output again" {
+  (less_than, ampersand) = (`replace '<' with "&lt;"`, `replace '&' with "&amp;"`)
+  table = Table.parse("{less_than}\nthen\n{ampersand}\nend")
+  expect table.to_text() == """
+    replace U+0026 with "&amp;"
+    replace U+003C with "&amp;lt;"
+    end
+
+    """
+  expect table.sources_containing('<') == []
+  expect table.sources_containing(';')
+    == [Range { first: '&', last: '&' }, Range { first: ';', last: '<' }]
+
+  reordered = Table.parse("{ampersand}\nthen\n{less_than}\nend")
+  expect table.differences(reordered) == [Range { first: '<', last: '<' }]
+  expect table.stability() == :unstable('&') and reordered.stability() == :unstable('&')
 }
 
 test "composing no tables changes nothing" (text: Text) {

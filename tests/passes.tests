@@ -1,4 +1,4 @@
-import charmap { Conflict, Rule, Table }
+import charmap { Conflict, Range, Rule, Table }
 import ./model { Place, Sketch, Zone }
 
 test "a pass shifts, replaces, expands and deletes" {
@@ -26,6 +26,17 @@ test "an empty pass changes nothing" (text: Text) {
 test "a shift steps over the surrogates" {
   expect Table.new([Rule.shift('a', 'b', '\u{d7ff}')]).apply("ab") == "\u{d7ff}\u{e000}"
   expect Table.new([Rule.shift('\u{d7ff}', '\u{e000}', 'a')]).apply("\u{d7ff}\u{e000}") == "ab"
+}
+
+test "a shift across the surrogates doesn't add a fixed number to each code" {
+  table = Table.parse("shift U+0000..U+FFFF to U+10000\nend")
+  expect table.apply("\u{d7ff}\u{e000}\u{ffff}") == "\u{1d7ff}\u{1d800}\u{1f7ff}"
+  expect table.sources_of("\u{1d800}") == [
+    Range { first: '\u{e000}', last: '\u{e000}' },
+    Range { first: '\u{1d800}', last: '\u{1d800}' },
+  ]
+
+  expect table.stability() == :stable
 }
 
 test "ranges may overlap where they agree" {

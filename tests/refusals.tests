@@ -83,9 +83,19 @@ test "Unicode's other line breaks make their line unreadable, and start no new o
   expect Table.parse("end\n# done{char}") fails :unreadable(2)
 }
 
+test "another line break comes before its own line's other problem, and after an earlier line's" {
+  expect Table.parse("delete 'z'..'a' # a\u{2028}b\nend") fails :unreadable(1)
+  expect Table.parse("delete 'z'..'a'\n# a\u{2028}b\nend") fails :backward_range(1)
+}
+
 test "a comment can't start directly after a replacement's closing quote" {
   line = each(`replace '↑' with "<a href="#top">"`, `replace 'x' with "a"#why`)
   expect Table.parse("{line}\nend") fails :unreadable(1)
+}
+
+test "a comment after an empty replacement needs a space or a tab before it too" {
+  expect Table.parse("replace 'x' with \"\"#why\nend") fails :unreadable(1)
+  expect Table.parse("replace 'x' with \"\"\t#why\nend").to_text() == "delete U+0078\nend\n"
 }
 
 // After a quote and a blank, nothing can tell the rest of a replacement from a comment.

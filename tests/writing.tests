@@ -90,6 +90,17 @@ test "a replacement with a double quote is written in brackets" {
   expect table.to_text() == "replace U+0078 with [U+0061 U+0022 U+0023 U+0062]\nend\n"
 }
 
+test "a double quote is written in brackets until a later pass replaces it" {
+  straighten = "replace U+201C..U+201D with [U+0022]"
+  expect Table.parse("{straighten}\nend\n").to_text() == "{straighten}\nend\n"
+  expect Table.parse("{straighten}\nthen\nreplace '\"' with \"&quot;\"\nend").to_text() == """
+    replace U+0022 with "&quot;"
+    replace U+201C..U+201D with "&quot;"
+    end
+
+    """
+}
+
 test "the table that changes nothing is written as just end" {
   expect Table.identity().to_text() == "end\n"
 }
