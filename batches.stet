@@ -8,11 +8,10 @@ const batch_work_ratio = 3
 // Each `then` goes through the whole of the table so far, so one for each table would take the
 // square of their number. They're added in batches instead. But a batch can cost far more than its
 // tables would in turn, as when they expand a character that's already gone. So it only gets a few
-// times the work that adding one table would take, and is halved if it goes over either budget.
-fn compose_within(tables: [Table], max_weight: Budget) -> Table fails OverBudget {
-  proved require max_weight.covers(1)
+// times the work that adding one table would take, and is halved if it goes over that or the limit.
+fn compose_within(tables: [Table], limit: WeightLimit) -> Table fails TooHeavy {
   claim if succeeds {
-    result.is_composed_of(tables) and max_weight.allows(result.weight())
+    result.is_composed_of(tables) and limit.allows(result.weight())
   }
 
   claim if succeeds {
@@ -21,28 +20,27 @@ fn compose_within(tables: [Table], max_weight: Budget) -> Table fails OverBudget
     }
   }
 
-  claim if fails { max_weight is :left(limit) and outgrow(tables, limit) }
+  claim if fails { limit is :at_most(most) and outgrow(tables, most) }
 
   var composed = Table.identity(), done: Size = 0, batch_size: Size = 1
   while done < tables.size {
     decreases (tables.size - done, batch_size)
     invariant done <= tables.size and batch_size >= 1
-    invariant composed.is_composed_of(tables[..done]) and max_weight.allows(composed.weight())
+    invariant composed.is_composed_of(tables[..done]) and limit.allows(composed.weight())
 
     batch = tables[done..].first_items(batch_size)
     if batch is [only] {
-      var work = Budget.unlimited
-      composed = composed.then_within(only, max_weight, edit work)
+      composed = composed.then_within(only, limit)
       batch_size = 2
     } else {
       granted = Size(min(batch_work_ratio * work_to_copy(composed.mapping), Size.max_items()))
-      var to_join = Budget.left(granted), to_add = Budget.left(granted)
-      composed = composed.then_batch(batch, max_weight, edit to_join, edit to_add) catch _ {
+      var to_join = Budget.new(granted), to_add = Budget.new(granted)
+      composed = composed.then_batch(batch, limit, edit to_join, edit to_add) catch _ {
         batch_size = batch.size / 2
         continue
       }
 
-      if to_join.covers(granted / 2) { batch_size = 2 * batch.size }
+      if to_join.left >= granted / 2 { batch_size = 2 * batch.size }
     }
 
     prove every at in 0..char_count {
@@ -67,21 +65,21 @@ fn compose_within(tables: [Table], max_weight: Budget) -> Table fails OverBudget
 fn Table.then_batch(
   self,
   batch: [Table],
-  max_weight: Budget,
+  limit: WeightLimit,
   edit to_join: Budget,
   edit to_add: Budget,
-) -> Table fails OverBudget {
-  proved require batch.size > 0 and max_weight.covers(1)
-  claim if succeeds { max_weight.allows(result.weight()) }
+) -> Table fails TooHeavy | OutOfWork {
+  proved require batch.size > 0
+  claim if succeeds { limit.allows(result.weight()) }
   claim if succeeds {
     every at in 0..char_count { result.image(at) == output_in_order(batch, @image(at)) }
   }
 
-  var groups = joined_in_pairs(batch, max_weight, edit to_join)
+  var groups = joined_in_pairs(batch, limit, edit to_join)
   while groups.size > 1 {
     invariant groups.size > 0 and do_the_same(groups, batch)
 
-    groups = joined_in_pairs(groups, max_weight, edit to_join)
+    groups = joined_in_pairs(groups, limit, edit to_join)
   }
 
   prove every at in 0..char_count {
@@ -90,12 +88,11 @@ fn Table.then_batch(
     groups[0].composes_texts(batch, @image(at))
   }
 
-  @then_within(groups[0], max_weight, edit to_add)
+  @then_within(groups[0], limit, work => to_add.spend(work))
 }
 
-fn joined_in_pairs(tables: [Table], max_weight: Budget, edit work: Budget) -> List<Table>
-    fails OverBudget {
-  proved require max_weight.covers(1)
+fn joined_in_pairs(tables: [Table], limit: WeightLimit, edit budget: Budget) -> List<Table>
+    fails TooHeavy | OutOfWork {
   claim if succeeds {
     result.size == tables.size.ceil_div(2) and do_the_same(result, tables)
   }
@@ -109,10 +106,10 @@ fn joined_in_pairs(tables: [Table], max_weight: Budget, edit work: Budget) -> Li
 
     end = min(done + 2, tables.size)
     pair = if tables.get(done + 1) is some(next) {
-      tables[done].then_within(next, max_weight, edit work)
+      tables[done].then_within(next, limit, work => budget.spend(work))
     } else {
       // A plain copy of the odd one out wouldn't be paid for.
-      Table.identity().then_within(tables[done], max_weight, edit work)
+      Table.identity().then_within(tables[done], limit, work => budget.spend(work))
     }
 
     prove every at in 0..char_count {
@@ -129,22 +126,26 @@ fn joined_in_pairs(tables: [Table], max_weight: Budget, edit work: Budget) -> Li
   pairs
 }
 
-fn Table.then_within(self, next: Table, max_weight: Budget, edit work: Budget) -> Table
-    fails OverBudget {
-  proved require max_weight.covers(1)
+fn Table.then_within<E>(
+  self,
+  next: Table,
+  limit: WeightLimit,
+  spend: fn(Size) fails E = ignore_work,
+) -> Table fails TooHeavy | E {
   claim if succeeds {
-    is_composition(result.mapping, @mapping, next.mapping) and max_weight.allows(result.weight())
+    is_composition(result.mapping, @mapping, next.mapping) and limit.allows(result.weight())
   }
 
-  claim if max_weight is :unlimited and old work is :unlimited { succeeds }
-  claim if fails and old work is :unlimited {
-    every whole: Mapping {
-      if is_composition(whole, @mapping, next.mapping) { not max_weight.allows(whole.weight()) }
+  claim if fails TooHeavy(_) {
+    limit is not :unlimited and every whole: Mapping {
+      if is_composition(whole, @mapping, next.mapping) { not limit.allows(whole.weight()) }
     }
   }
 
-  Table.of(composing.compose(@mapping, next.mapping, max_weight, edit work))
+  Table.of(composing.compose(@mapping, next.mapping, limit, spend))
 }
+
+fn ignore_work(_work: Size) {}
 
 spec fn do_the_same(a: [Table], b: [Table]) -> Bool {
   every at in 0..char_count { output_in_order(a, [at]) == output_in_order(b, [at]) }

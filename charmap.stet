@@ -8,7 +8,7 @@ part batches
 must not panic
 
 import ./core/applying { Shortcuts }
-import ./core/budgets { Budget, OverBudget }
+import ./core/budgets { Budget, OutOfWork }
 import ./core/compactness { is_exact_cover }
 import ./core/composing { is_composition, work_to_copy }
 import ./core/mappings { Mapping }
@@ -19,6 +19,7 @@ import ./core/ranks { char_at, char_count, rank, ranks_of, spelling }
 import ./core/reading { is_well_formed, lines_of, mappings_of, pass_count, rules_in }
 import ./core/rules { are_in_order, follows, mapping_of, rules_of }
 import ./core/settling { first_unsettled, settles }
+import ./core/weight_limits { TooHeavy, WeightLimit }
 
 pub type Range = ranges.Range
 pub type Change = rules.Change
@@ -92,7 +93,7 @@ pub fn Table.parse(text: Str) -> Table fails TextProblem {
   claim if Table.parse_passes(text) fails problem { fails problem }
 
   passes = Table.parse_passes(text)
-  compose_within(passes, :left(max(least_allowance, text.size))) catch _ { fail :too_large }
+  compose_within(passes, :at_most(max(least_allowance, text.size))) catch _ { fail :too_large }
 }
 
 // The table that changes nothing.
@@ -149,8 +150,7 @@ pub fn Table.then(self, next: Table) -> Table {
     composing.composes_texts(result.mapping, @mapping, next.mapping, spelling(text))
   }
 
-  var work = Budget.unlimited
-  @then_within(next, :unlimited, edit work) catch _ { panic("there's no limit") }
+  @then_within(next, :unlimited) catch _ { panic("there's no limit") }
 }
 
 // Returns one table that does what the tables do when they run in order.

@@ -1,21 +1,12 @@
-// Lets composing stop as soon as it would cost too much.
+// Lets an attempt at composing be abandoned once it has done too much work.
 
-pub type Budget = unlimited | left(Size)
+pub type Budget { pub readonly left: Size }
 
-pub data OverBudget {}
+pub data OutOfWork {}
 
-// This is `covers` for the proofs, whose amounts have no bound.
-pub spec fn Budget.allows(self, amount: Int) -> Bool {
-  if self is :left(left) { amount <= left } else { true }
-}
+pub fn Budget.new(work: Size) -> Budget { Budget { left: work } }
 
-pub fn Budget.covers(self, amount: i128) -> Bool {
-  :left(left) = self else return true
-  amount <= left
-}
-
-pub fn Budget.spend(edit self, amount: Size) fails OverBudget {
-  :left(left) = self else return
-  if amount > left { fail OverBudget {} }
-  self = :left(left - amount)
+pub fn Budget.spend(edit self, work: Size) fails OutOfWork {
+  if work > @left { fail OutOfWork {} }
+  @left -= work
 }

@@ -2,10 +2,10 @@
 // of the second into the next.
 
 import ./actions { Action }
-import ./budgets { Budget, OverBudget }
 import ./compactness
 import ./mappings { Mapping, Span }
 import ./ranks { Bound, Rank, char_count }
+import ./weight_limits { TooHeavy, WeightLimit }
 
 // Work is counted in characters of replacements. A span takes as much memory as this many of them.
 const span_work = 6
@@ -14,19 +14,21 @@ pub spec fn is_composition(composed: Mapping, first: Mapping, second: Mapping) -
   every at in 0..char_count { composed.image(at) == second.text_image(first.image(at)) }
 }
 
-// Gives up as soon as the result is known to weigh too much, or the work runs out.
-pub fn compose(first: Mapping, second: Mapping, max_weight: Budget, edit work: Budget) -> Mapping
-    fails OverBudget {
-  // A replacement by one character weighs nothing, but `translate` needs room for it.
-  proved require max_weight.covers(1)
+// Gives up as soon as the result is known to weigh too much. It calls `spend` before each piece of
+// work, so a caller can also stop it by failing there.
+pub fn compose<E>(
+  first: Mapping,
+  second: Mapping,
+  limit: WeightLimit,
+  spend: fn(Size) fails E,
+) -> Mapping fails TooHeavy | E {
   claim if succeeds {
-    is_composition(result, first, second) and max_weight.allows(result.weight())
+    is_composition(result, first, second) and limit.allows(result.weight())
   }
 
-  claim if max_weight is :unlimited and old work is :unlimited { succeeds }
-  claim if fails and old work is :unlimited {
-    every whole: Mapping {
-      if is_composition(whole, first, second) { not max_weight.allows(whole.weight()) }
+  claim if fails TooHeavy(_) {
+    limit is not :unlimited and every whole: Mapping {
+      if is_composition(whole, first, second) { not limit.allows(whole.weight()) }
     }
   }
 
@@ -38,8 +40,7 @@ pub fn compose(first: Mapping, second: Mapping, max_weight: Budget, edit work: B
     // The characters before `start` already have their final results.
     invariant every at in 0..start { composed.image(at) == second.text_image(first.image(at)) }
 
-    invariant if old work is :unlimited { work is :unlimited }
-    invariant weight == composed.weight() and max_weight.allows(weight)
+    invariant weight == composed.weight() and limit.allows(weight)
     invariant 0 <= weight <= start * Size.max_items()
 
     prove every whole: Mapping { whole.image(start).size <= max(whole.weight(), 1) } by {
@@ -47,7 +48,7 @@ pub fn compose(first: Mapping, second: Mapping, max_weight: Budget, edit work: B
     }
 
     span_count = composed.spans.size
-    span = composed_span(first, second, start, max_weight, edit work)
+    span = composed_span(first, second, start, limit, spend)
     composed.add(span.start, span.end, span.action)
     prove every whole: Mapping {
       if is_composition(whole, first, second) { composed.weight() <= whole.weight() }
@@ -56,7 +57,7 @@ pub fn compose(first: Mapping, second: Mapping, max_weight: Budget, edit work: B
     }
 
     if composed.spans.size > span_count { weight += span.action.weight() }
-    if not max_weight.covers(weight) { fail OverBudget {} }
+    limit.check(weight)
     start = span.end
   }
 
@@ -79,13 +80,13 @@ spec fn pieces_from(first: Mapping, second: Mapping, at: Int) -> Int {
 }
 
 // Returns the characters from `start` that go through the same runs of both mappings.
-fn composed_span(
+fn composed_span<E>(
   first: Mapping,
   second: Mapping,
   start: Rank,
-  max_length: Budget,
-  edit work: Budget,
-) -> Span fails OverBudget {
+  limit: WeightLimit,
+  spend: fn(Size) fails E,
+) -> Span fails TooHeavy | E {
   claim if succeeds { result.start == start and result.is_sound() }
   claim if succeeds {
     every at in start..result.end {
@@ -97,20 +98,13 @@ fn composed_span(
     pieces_from(first, second, result.end) < pieces_from(first, second, start)
   }
 
-  claim if old work is :unlimited {
-    work is :unlimited
-      and (succeeds or not max_length.allows(second.text_image(first.image(start)).size))
-  }
+  claim if fails TooHeavy(_) { not limit.allows(second.text_image(first.image(start)).size) }
 
-  work.spend(span_work)
+  spend(span_work)
   run = first.run_at(start)
   match run.action {
     :replace(replacement) => {
-      Span {
-        start,
-        end: run.end,
-        action: :replace(translate(second, replacement, max_length, edit work)),
-      }
+      Span { start, end: run.end, action: :replace(translate(second, replacement, limit, spend)) }
     }
 
     :shift(offset) => {
@@ -118,7 +112,7 @@ fn composed_span(
       action: Action = match next.action {
         :shift(further) => :shift(offset + further)
         :replace(replacement) => {
-          work.spend(replacement.size)
+          spend(replacement.size)
           :replace(replacement)
         }
       }
@@ -128,12 +122,14 @@ fn composed_span(
   }
 }
 
-fn translate(mapping: Mapping, text: [Rank], max_length: Budget, edit work: Budget) -> List<Rank>
-    fails OverBudget {
+fn translate<E>(
+  mapping: Mapping,
+  text: [Rank],
+  limit: WeightLimit,
+  spend: fn(Size) fails E,
+) -> List<Rank> fails TooHeavy | E {
   claim if succeeds { result == mapping.text_image(text) }
-  claim if old work is :unlimited {
-    work is :unlimited and (succeeds or not max_length.allows(mapping.text_image(text).size))
-  }
+  claim if fails TooHeavy(_) { not limit.allows(mapping.text_image(text).size) }
 
   var output = List<Rank>()
   for done, at in text {
@@ -142,8 +138,8 @@ fn translate(mapping: Mapping, text: [Rank], max_length: Budget, edit work: Budg
     prove mapping.text_image(text)
       == mapping.text_image(text[..done + 1]) + mapping.text_image(text[done + 1..])
     action = mapping.run_at(at).action
-    if not max_length.covers(output.size + action.image_size()) { fail OverBudget {} }
-    work.spend(max(action.image_size(), 1))
+    limit.check(output.size + action.image_size())
+    spend(max(action.image_size(), 1))
     action.push_image(at, edit output)
   }
 
