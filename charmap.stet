@@ -3,14 +3,14 @@
 
 pub module
 
-part batches
+part batches, composition
 
 must not panic
 
 import ./core/applying { Shortcuts }
 import ./core/budgets { Budget, OutOfWork }
 import ./core/compactness { is_exact_cover }
-import ./core/composing { is_composition, work_to_copy }
+import ./core/composing { work_to_copy }
 import ./core/mappings { Mapping }
 import ./core/printed { printed_lines }
 import ./core/queries
@@ -93,7 +93,15 @@ pub fn Table.parse(text: Str) -> Table fails TextProblem {
   claim if Table.parse_passes(text) fails problem { fails problem }
 
   passes = Table.parse_passes(text)
-  compose_within(passes, :at_most(max(least_allowance, text.size))) catch _ { fail :too_large }
+  allowance = max(least_allowance, text.size)
+  table = compose_within(passes, :at_most(allowance)) catch _ { fail :too_large }
+  prove every input: Text {
+    table.output(spelling(input)) == output_in_order(passes, spelling(input))
+  } by {
+    table.composes_texts(passes, spelling(input))
+  }
+
+  table
 }
 
 // The table that changes nothing.
@@ -147,7 +155,7 @@ pub fn Table.then(self, next: Table) -> Table {
   claim every text: Text {
     result.output(spelling(text)) == next.output(@output(spelling(text)))
   } by {
-    composing.composes_texts(result.mapping, @mapping, next.mapping, spelling(text))
+    result.composes_texts([self, next], spelling(text))
   }
 
   @then_within(next, :unlimited) catch _ { panic("there's no limit") }
@@ -159,6 +167,8 @@ pub fn Table.compose(tables: [Table]) -> Table {
   claim result.is_composed_of(tables)
   claim every text: Text {
     result.output(spelling(text)) == output_in_order(tables, spelling(text))
+  } by {
+    result.composes_texts(tables, spelling(text))
   }
 
   compose_within(tables, :unlimited) catch _ { panic("there's no limit") }
@@ -222,15 +232,6 @@ pub spec fn Table.image(self, at: Int) -> [Int] { @mapping.image(at) }
 // What a text becomes, with both spelled as the proofs see them.
 pub spec fn Table.output(self, text: [Int]) -> [Int] { @mapping.text_image(text) }
 
-pub spec fn output_in_order(tables: [Table], text: [Int]) -> [Int] {
-  last = tables.last() else return text
-  last.output(output_in_order(tables[..tables.size - 1], text))
-}
-
-pub spec fn Table.is_composed_of(self, tables: [Table]) -> Bool {
-  every at in 0..char_count { @image(at) == output_in_order(tables, [at]) }
-}
-
 // The total length of the listed replacements of two or more characters.
 pub spec fn Table.weight(self) -> Int { @mapping.weight() }
 
@@ -248,7 +249,7 @@ pub proof fn Table.settles_texts(self, text: Str) {
   require every at in 0..char_count { settles(@mapping, at) }
   claim @output(@output(spelling(text))) == @output(spelling(text))
 
-  composing.composes_texts(@mapping, @mapping, @mapping, spelling(text))
+  @composes_texts([self, self], spelling(text))
 }
 
 // Tables that do the same are stored in the same way.

@@ -10,6 +10,7 @@ import ./weight_limits { TooHeavy, WeightLimit }
 // Work is counted in characters of replacements. A span takes as much memory as this many of them.
 const span_work = 6
 
+// Outside this file, the claims say this of tables, with `Table.is_composed_of`.
 pub spec fn is_composition(composed: Mapping, first: Mapping, second: Mapping) -> Bool {
   every at in 0..char_count { composed.image(at) == second.text_image(first.image(at)) }
 }
@@ -157,18 +158,4 @@ pub fn work_to_copy(mapping: Mapping) -> i128 {
   }
 
   work
-}
-
-// What holds for each character holds for a whole text. A number that isn't a rank does no harm
-// there, since every mapping leaves it alone.
-pub proof fn composes_texts(composed: Mapping, first: Mapping, second: Mapping, text: [Int]) {
-  require every at in 0..char_count { composed.image(at) == second.text_image(first.image(at)) }
-  claim composed.text_image(text) == second.text_image(first.text_image(text))
-
-  composes_ranks(composed, first, second, text)
-}
-
-proof fn composes_ranks(composed: Mapping, first: Mapping, second: Mapping, text: [Int]) {
-  require every at in text { composed.image(at) == second.text_image(first.image(at)) }
-  claim composed.text_image(text) == second.text_image(first.text_image(text))
 }
