@@ -1,14 +1,25 @@
-// Composes a list of tables, within limits on the result's weight and on wasted work.
+// Composes a list of tables. Each `then` goes through the whole of the table so far, so one for
+// each table would take the square of their number. They're added in batches instead.
+//
+// But a batch can cost far more than its tables would in turn, as when they expand a character
+// that's already gone. So it only gets a few times the work that adding one table would take, and
+// is abandoned if it needs more.
 
 part of charmap
 
-// A lower ratio makes ordinary lists slower, and a higher one wastes more on a batch that fails.
+// A lower ratio makes ordinary lists slower, and a higher one wastes more on an abandoned batch.
 const batch_work_ratio = 3
 
-// Each `then` goes through the whole of the table so far, so one for each table would take the
-// square of their number. They're added in batches instead. But a batch can cost far more than its
-// tables would in turn, as when they expand a character that's already gone. So it only gets a few
-// times the work that adding one table would take, and is halved if it goes over that or the limit.
+type Outcome = added_easily | added | abandoned
+
+fn next_batch_size(outcome: Outcome, size: Size) -> Int {
+  match outcome {
+    :added_easily => 2 * size
+    :added => size
+    :abandoned => size / 2
+  }
+}
+
 fn compose_within(tables: [Table], limit: WeightLimit) -> Table fails TooHeavy {
   claim if succeeds {
     result.is_composed_of(tables) and limit.allows(result.weight())
@@ -16,7 +27,7 @@ fn compose_within(tables: [Table], limit: WeightLimit) -> Table fails TooHeavy {
 
   claim if fails { limit is :at_most(most) and outgrow(tables, most) }
 
-  var composed = Table.identity(), done: Size = 0, batch_size: Size = 1
+  var composed = Table.identity(), done: Size = 0, batch_size = 1
   while done < tables.size {
     decreases (tables.size - done, batch_size)
     invariant done <= tables.size and batch_size >= 1
@@ -24,49 +35,65 @@ fn compose_within(tables: [Table], limit: WeightLimit) -> Table fails TooHeavy {
 
     batch = tables[done..].first_items(batch_size)
     proof composed.stands_in_for([], tables[..done], batch)
-    if batch is [only] {
-      composed = composed.then_within(only, limit)
-      batch_size = 2
-    } else {
-      granted = Size(min(batch_work_ratio * work_to_copy(composed.mapping), Size.max_items()))
-      var to_join = Budget.new(granted), to_add = Budget.new(granted)
-      composed = composed.then_batch(batch, limit, edit to_join, edit to_add) catch _ {
-        batch_size = batch.size / 2
-        continue
-      }
-
-      if to_join.left >= granted / 2 { batch_size = 2 * batch.size }
-    }
-
-    done += batch.size
+    outcome = composed.add_batch(batch, limit)
+    if outcome is not :abandoned { done += batch.size }
+    batch_size = next_batch_size(outcome, batch.size)
   }
 
   composed
 }
 
-// Joins the batch's neighbors, in rounds that each halve it, and adds the one table that's left.
-fn Table.then_batch(
-  self,
-  batch: [Table],
-  limit: WeightLimit,
-  edit to_join: Budget,
-  edit to_add: Budget,
-) -> Table fails TooHeavy | OutOfWork {
+// Only a batch of one table can fail. A longer one that's too heavy is abandoned, since the weight
+// may lie in characters that never reach it.
+fn Table.add_batch(edit self, batch: [Table], limit: WeightLimit) -> Outcome fails TooHeavy {
   proved require batch.size > 0
   claim if succeeds {
-    result.is_composed_of([self] + batch) and limit.allows(result.weight())
+    if result is :abandoned {
+      batch.size > 1 and identical(self, old self)
+    } else {
+      @is_composed_of([old self] + batch) and limit.allows(@weight())
+    }
   }
 
-  var groups = joined_in_pairs(batch, limit, edit to_join)
+  claim if fails {
+    limit is not :unlimited and every whole: Table {
+      if whole.is_composed_of([old self] + batch) { not limit.allows(whole.weight()) }
+    }
+  }
+
+  // One table needs no budget, since adding them in turn would take the same work.
+  if batch is [only] {
+    self = @then_within(only, limit)
+    return :added_easily
+  }
+
+  granted = Size(min(batch_work_ratio * work_to_copy(@mapping), Size.max_items()))
+  var to_join = Budget.new(granted), to_add = Budget.new(granted)
+  as_one = joined(batch, limit, edit to_join) catch _ { return :abandoned }
+  proof as_one.stands_in_for([self], batch, [])
+  self = @then_within(as_one, limit, work => to_add.spend(work)) catch _ { return :abandoned }
+
+  // Joining twice as many tables takes about twice the work, so it's worth trying if half is left.
+  // What's left of `to_add` is no guide, since adding goes through the whole table so far however
+  // short the batch is.
+  if to_join.left >= granted / 2 { :added_easily } else { :added }
+}
+
+// Joins the batch's neighbors, in rounds that each halve it, until one table is left.
+fn joined(batch: [Table], limit: WeightLimit, edit budget: Budget) -> Table
+    fails TooHeavy | OutOfWork {
+  proved require batch.size > 0
+  claim if succeeds { result.is_composed_of(batch) }
+
+  var groups = joined_in_pairs(batch, limit, edit budget)
   while groups.size > 1 {
     invariant groups.size > 0
     invariant every whole: Table { whole.is_composed_of(groups) == whole.is_composed_of(batch) }
 
-    groups = joined_in_pairs(groups, limit, edit to_join)
+    groups = joined_in_pairs(groups, limit, edit budget)
   }
 
-  proof groups[0].stands_in_for([self], batch, [])
-  @then_within(groups[0], limit, work => to_add.spend(work))
+  groups.remove(0)
 }
 
 fn joined_in_pairs(tables: [Table], limit: WeightLimit, edit budget: Budget) -> List<Table>
@@ -101,6 +128,7 @@ fn joined_in_pairs(tables: [Table], limit: WeightLimit, edit budget: Budget) -> 
   pairs
 }
 
+// This is `then` with a limit on the weight. A caller that has a budget is charged through `spend`.
 fn Table.then_within<E>(
   self,
   next: Table,
