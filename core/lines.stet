@@ -23,23 +23,28 @@ pub fn Line.parse(text: Str) -> Line {
 
   claim if text == "end" { result is :end }
   claim if result is :end { text.trim_start_chars(blanks).starts_with("end") }
-  claim if has_line_break(text) { result is :unreadable }
+  claim if has_stray_break(text) { result is :unreadable }
 
   // Nothing is passed over but blanks and a comment.
   claim (result is :blank)
-    == (not has_line_break(text)
+    == (not has_stray_break(text)
       and text.bytes.first_where(byte => byte is not ' ' | '\t') is none | some('#'))
 
   // Some editors show what follows such a break as a new line, so not even a comment may hold one.
-  if has_line_break(text) { return :unreadable }
+  if has_stray_break(text) { return :unreadable }
 
   var rest = text.trim_start_chars(blanks)
   line = read_line(edit rest) else return :unreadable
   rest = rest.trim_start_chars(blanks)
-  if rest.is_empty() or rest.starts_with("#") { line } else { :unreadable }
+  if is_finished(rest) { line } else { :unreadable }
 }
 
-fn has_line_break(text: Str) -> Bool {
+// Says whether nothing is left of the line, apart from a comment.
+fn is_finished(rest: Str) -> Bool { rest.is_empty() or rest.starts_with("#") }
+
+// Looks for the line breaks that the format doesn't allow. An LF isn't one, and a line never holds
+// one, since that's where the text was split.
+fn has_stray_break(text: Str) -> Bool {
   claim if printed.is_printable(text) { not result }
 
   text.has('\r')
@@ -58,14 +63,15 @@ fn read_line(edit rest: Str) -> Line? {
   claim if old rest == "end" { result is some(:end) and rest == "" }
   claim if result is some(:end) { (old rest).starts_with("end") }
   claim if result is some(:blank) { rest == old rest }
-  claim if old rest == "" or (old rest).starts_with("#") { result is some(:blank) }
+  claim (result is some(:blank)) == (old rest == "" or (old rest).starts_with("#"))
 
+  if is_finished(rest) { return :blank }
   if accept(edit rest, "shift") { return :rule(try read_shift(edit rest)) }
   if accept(edit rest, "replace") { return :rule(try read_replace(edit rest)) }
   if accept(edit rest, "delete") { return :rule(try read_delete(edit rest)) }
   if accept(edit rest, "then") { return :then }
   if accept(edit rest, "end") { return :end }
-  :blank
+  none
 }
 
 fn read_shift(edit rest: Str) -> Rule? {

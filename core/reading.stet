@@ -4,7 +4,7 @@ import ./lines { Line }
 import ./mappings { Mapping }
 import ./ranges { code_of }
 import ./ranks { char_count, rank }
-import ./rules { Conflict, Problem, Rule, check_alone, conflict_at, follows, mapping_of }
+import ./rules { Conflict, Problem, Rule, conflict_at, flaw_of, follows, mapping_of }
 
 // Why a text was refused. Each number, in a Conflict too, is that of a line, counted from 1.
 pub type TextProblem =
@@ -177,7 +177,11 @@ fn check_lines(lines: [Line]) fails TextProblem {
 
     if line is :unreadable or (has_ended and line is not :blank) { fail :unreadable(at + 1) }
     if line is :rule(rule) {
-      check_alone(rule, 0) catch problem { fail on_lines(problem, [at + 1]) }
+      match flaw_of(rule) {
+        some(:backward_range) => fail :backward_range(at + 1)
+        some(:shift_too_far) => fail :shift_too_far(at + 1)
+        none => {}
+      }
     }
 
     if line is :end { has_ended = true }

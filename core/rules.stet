@@ -186,15 +186,23 @@ spec fn stands_for(span: Span, rule: Rule) -> Bool {
     and every at in span.start..span.end { span.action.image(at) == rule.image(at) }
 }
 
-// Fails if the rule is wrong by itself, whatever else is in its pass.
-pub fn check_alone(rule: Rule, index: Size) fails Problem {
+// What's wrong with a rule by itself, whatever else is in its pass.
+pub type Flaw = backward_range | shift_too_far
+
+pub fn flaw_of(rule: Rule) -> Flaw? {
   size = rank(rule.range.last) + 1 - rank(rule.range.first)
-  if size <= 0 { fail :backward_range(index) }
-  if rule.change is :shift(to) and rank(to) + size > char_count { fail :shift_too_far(index) }
+  if size <= 0 { return :backward_range }
+  if rule.change is :shift(to) and rank(to) + size > char_count { return :shift_too_far }
+  none
 }
 
 fn span_of(rule: Rule, index: Size) -> Span fails Problem {
-  check_alone(rule, index)
+  match flaw_of(rule) {
+    some(:backward_range) => fail :backward_range(index)
+    some(:shift_too_far) => fail :shift_too_far(index)
+    none => {}
+  }
+
   start = rank(rule.range.first)
   end = rank(rule.range.last) + 1
   action: Action = match rule.change {
