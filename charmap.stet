@@ -62,9 +62,7 @@ pub fn Table.parse_passes(text: Str) -> List<Table> fails TextProblem {
     every pass, table in result { follows(table.mapping, rules_in(lines_of(text), pass)) }
   }
 
-  claim if fails TextProblem(problem) {
-    reading.is_real(problem, lines_of(text)) and reading.comes_first(problem, lines_of(text))
-  }
+  claim if fails TextProblem(problem) { problem.is_first_in(text) }
 
   var tables = List<Table>()
   for mapping in take mappings_of(lines_of(text)) { tables.push(Table.of(mapping)) }
