@@ -5,12 +5,15 @@
 import charmap { Rule, Table }
 import tasks { Limits }
 import ./inputs { chain, char, folds, scattered, tables_of }
+import ./timing { timed }
 
 // Composing should take up to about 5 times as long, so a busy machine has room.
 const allowed_slowdown = 20
 
 // Shorter times than this are too close to the clock's tick to compare.
 const shortest_time = 50us
+
+const tries = 5
 
 const loop_memory = 8_000_000
 const compose_memory = 4 * loop_memory
@@ -58,25 +61,13 @@ fn one_at_a_time(tables: [Table]) -> Table {
   composed
 }
 
-// The best of several tries leaves out the time that other programs took.
-fn timed(work: fn() -> Table) -> (Table, Duration) {
-  var table = Table.identity(), best: Duration = 1h
-  for _ in 0..5 {
-    start = Clock.monotonic()
-    table = work()
-    best = min(best, Clock.monotonic() - start)
-  }
-
-  (table, best)
-}
-
 fn keeps_up(label: Str, tables: [Table]) -> Bool {
   (expected, loop_time) = tasks.isolated(limits: Limits { memory: loop_memory }, () => {
-    timed(() => one_at_a_time(tables))
+    timed(tries, () => one_at_a_time(tables))
   })
 
   (table, time) = tasks.isolated(limits: Limits { memory: compose_memory }, () => {
-    timed(() => Table.compose(tables))
+    timed(tries, () => Table.compose(tables))
   }) catch report {
     Console.print("{label}: {report}")
     return false

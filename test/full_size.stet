@@ -3,12 +3,12 @@
 import charmap { Range, Rule, Table }
 import random
 import ./inputs { folds, scattered, tables_of }
+import ./timing { print_time, timed }
 
-fn timed<T, E>(label: Str, work: fn() -> T fails E) -> T fails E {
-  start = Clock.monotonic()
-  value = work()
-  Console.print("{(Clock.monotonic() - start).ms().text().pad_start(6)} ms  {label}")
-  value
+fn reported<T, E>(label: Str, work: fn() -> T fails E) -> T fails E {
+  (answer, time) = timed(1, work)
+  print_time(label, time)
+  answer
 }
 
 fn time_texts() {
@@ -32,7 +32,7 @@ fn time_texts() {
   ] {
     count = 100_000_000 / line.size
     text = line.repeat(count)
-    output = timed("apply to 100 MB of {name}", () => cleanup.apply(text))
+    output = reported("apply to 100 MB of {name}", () => cleanup.apply(text))
     if output != cleaned.repeat(count) { panic("wrong output for {name}") }
   }
 }
@@ -55,20 +55,20 @@ fn time_largest_tables() {
   var pass = List<Rule>()
   for at, char in chars.reversed() { pass.push(Rule.shift(char, char, chars[at])) }
 
-  mirror = timed("declare {pass.size.with_commas()} rules", () => Table.new(pass))
+  mirror = reported("declare {pass.size.with_commas()} rules", () => Table.new(pass))
   all = Range { first: '\0', last: '\u{10ffff}' }
 
   // The 97 characters before "a" mirror the 97 that come after this one.
   source = Range { first: '\u{10ff9e}', last: '\u{10ff9e}' }
   answers = [
-    timed("list them", () => mirror.rules()) == pass.reversed(),
-    timed("apply them to every character", () => mirror.apply(text)).char_list()
+    reported("list them", () => mirror.rules()) == pass.reversed(),
+    reported("apply them to every character", () => mirror.apply(text)).char_list()
       == chars.reversed(),
-    timed("compose them with themselves", () => mirror.then(mirror)) == Table.identity(),
-    timed("find differences", () => mirror.differences(Table.identity())) == [all],
-    timed("check stability", () => mirror.stability()) == :unstable('\0'),
-    timed("find sources", () => mirror.sources_of("a")) == [source],
-    timed("find containing sources", () => mirror.sources_containing('a')) == [source],
+    reported("compose them with themselves", () => mirror.then(mirror)) == Table.identity(),
+    reported("find differences", () => mirror.differences(Table.identity())) == [all],
+    reported("check stability", () => mirror.stability()) == :unstable('\0'),
+    reported("find sources", () => mirror.sources_of("a")) == [source],
+    reported("find containing sources", () => mirror.sources_containing('a')) == [source],
   ]
 
   if answers.has(false) { panic("wrong answers: {answers}") }
@@ -76,12 +76,12 @@ fn time_largest_tables() {
 }
 
 fn time_round_trip(name: Str, table: Table, line_count: Int, first_line: Str) {
-  text = timed("write {name}", () => table.to_text())
+  text = reported("write {name}", () => table.to_text())
   lines = text.lines()
   if lines.size != line_count or lines[0] != first_line { panic("wrong text for {name}") }
 
-  passes = timed("read {name} as passes", () => Table.parse_passes(text))
-  read_back = timed("read {name} as a table", () => Table.parse(text))
+  passes = reported("read {name} as passes", () => Table.parse_passes(text))
+  read_back = reported("read {name} as a table", () => Table.parse(text))
   if passes != [table] or read_back != table { panic("{name} didn't read back") }
 }
 
@@ -93,7 +93,7 @@ fn time_longest_lines() {
   time_round_trip("a replacement by a million characters", table, 2, quoted)
 
   coded = "replace U+0061 with [{codes}U+0062]\nend\n"
-  if timed("read it in brackets", () => Table.parse(coded)) != table { panic("wrong table") }
+  if reported("read it in brackets", () => Table.parse(coded)) != table { panic("wrong table") }
 
   accented = Table.new([Rule.replace('a', 'a', "b".repeat(999_999) + "é")])
   time_round_trip("one that ends in an accent", accented, 2, "replace U+0061 with [{codes}U+00E9]")
@@ -104,13 +104,13 @@ fn time_shuffle() {
   var targets = copy chars, rng = random.new(1)
   rng.shuffle(edit targets)
   shuffle = Table.new(List.filled_by(chars.size, n => Rule.shift(chars[n], chars[n], targets[n])))
-  twice = timed("compose a random shuffle with itself", () => shuffle.then(shuffle))
+  twice = reported("compose a random shuffle with itself", () => shuffle.then(shuffle))
   if twice.apply("abc") != shuffle.apply(shuffle.apply("abc")) { panic("wrong table") }
 }
 
 fn time_list(name: Str, passes: [List<Rule>], rule_count: Int) {
   tables = tables_of(passes)
-  table = timed("compose {name}", () => Table.compose(tables))
+  table = reported("compose {name}", () => Table.compose(tables))
   if table.rules().size != rule_count { panic("wrong table for {name}") }
 }
 

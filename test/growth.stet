@@ -3,6 +3,7 @@
 
 import charmap { Rule, Table }
 import ./inputs { tables_of, text_of }
+import ./timing { time_check }
 
 // An input that's this many times as large takes about as many times as long, or a little more.
 // Work that grows with its square takes a thousand times as long, so a busy machine has room.
@@ -10,6 +11,7 @@ const growth = 32
 const allowed_slowdown = 250
 
 const small_size = 250
+const tries = 5
 
 // Shorter times than this are too close to the clock's tick to compare.
 const shortest_time = 20us
@@ -50,16 +52,8 @@ fn Shape.passes(self, size: Int) -> List<List<Rule>> {
   }
 }
 
-// The best of several tries leaves out the time that other programs took.
-fn timed<E>(call: Str, is_right: fn() -> Bool fails E) -> Timing fails E {
-  var best: Duration = 1h
-  for _ in 0..5 {
-    start = Clock.monotonic()
-    if not is_right() { panic("{call} gave a wrong answer") }
-    best = min(best, Clock.monotonic() - start)
-  }
-
-  Timing { call, time: best }
+fn time_call<E>(call: Str, is_right: fn() -> Bool fails E) -> Timing fails E {
+  Timing { call, time: time_check(tries, call, is_right) }
 }
 
 fn time_each_call(shape: Shape, size: Int) -> List<Timing> {
@@ -71,18 +65,18 @@ fn time_each_call(shape: Shape, size: Int) -> List<Timing> {
 
   // Every shape's table is stable, so that the check has to go through all of it.
   [
-    timed("new", () => tables_of(passes).size == tables.size),
-    timed("compose", () => Table.compose(tables) == table),
-    timed("then", () => table.then(table) == table),
-    timed("rules", () => table.rules().size > 0),
-    timed("apply", () => table.apply(text) != text),
-    timed("differences", () => table.differences(Table.identity()).size == 1),
-    timed("stability", () => table.stability() == :stable),
-    timed("sources_of", () => table.sources_of(text) == []),
-    timed("sources_containing", () => table.sources_containing('?').size == 1),
-    timed("to_text", () => table.to_text().ends_with("\nend\n")),
-    timed("parse_passes", () => Table.parse_passes(declared).size == tables.size),
-    timed("parse", () => Table.parse(declared) == table),
+    time_call("new", () => tables_of(passes).size == tables.size),
+    time_call("compose", () => Table.compose(tables) == table),
+    time_call("then", () => table.then(table) == table),
+    time_call("rules", () => table.rules().size > 0),
+    time_call("apply", () => table.apply(text) != text),
+    time_call("differences", () => table.differences(Table.identity()).size == 1),
+    time_call("stability", () => table.stability() == :stable),
+    time_call("sources_of", () => table.sources_of(text) == []),
+    time_call("sources_containing", () => table.sources_containing('?').size == 1),
+    time_call("to_text", () => table.to_text().ends_with("\nend\n")),
+    time_call("parse_passes", () => Table.parse_passes(declared).size == tables.size),
+    time_call("parse", () => Table.parse(declared) == table),
   ]
 }
 

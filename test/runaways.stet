@@ -3,21 +3,20 @@
 import charmap { Rule, Table }
 import tasks { Limits }
 import ./inputs { chain, folds, scattered, tables_of, text_of }
+import ./timing { print_time, time_check }
 
 const composing_limits = Limits { cpu: :total(2s), memory: 300_000_000 }
 const reading_limits = Limits { cpu: :total(10s), memory: 1_000_000_000 }
 
-fn expect_within<E: Copy>(limits: Limits, label: Str, is_right: concurrent fn() -> Bool fails E) {
-  start = Clock.monotonic()
-  if not tasks.isolated(limits: limits, is_right) { panic("{label} gave a wrong answer") }
-  Console.print("{(Clock.monotonic() - start).ms().text().pad_start(6)} ms  {label}")
+fn expect_under<E: Copy>(limits: Limits, label: Str, is_right: concurrent fn() -> Bool fails E) {
+  print_time(label, time_check(1, label, () => tasks.isolated(limits: limits, is_right)))
 }
 
 fn expect_composed(label: Str, passes: [List<Rule>], rules: [Rule]) {
   tables = tables_of(passes)
   text = text_of(passes)
-  expect_within(composing_limits, "compose {label}", () => Table.compose(tables).rules() == rules)
-  expect_within(composing_limits, "read {label}", () => Table.parse(text).rules() == rules)
+  expect_under(composing_limits, "compose {label}", () => Table.compose(tables).rules() == rules)
+  expect_under(composing_limits, "read {label}", () => Table.parse(text).rules() == rules)
 }
 
 fn try_long_lists() {
@@ -42,9 +41,9 @@ fn is_too_large(text: Str) -> Bool {
 fn try_doublings() {
   doublings: List<List<Rule>> = List.filled(40, [Rule.replace('a', 'a', "aa")])
   text = text_of(doublings)
-  expect_within(reading_limits, "refuse 40 doublings", () => is_too_large(text))
-  expect_within(reading_limits, "list them", () => Table.parse_passes(text).size == 40)
-  expect_within(reading_limits, "miss their end", () => {
+  expect_under(reading_limits, "refuse 40 doublings", () => is_too_large(text))
+  expect_under(reading_limits, "list them", () => Table.parse_passes(text).size == 40)
+  expect_under(reading_limits, "miss their end", () => {
     _ = Table.parse(text.trim_suffix("end\n")) catch problem { return problem is :missing_end }
     false
   })
@@ -53,7 +52,7 @@ fn try_doublings() {
   expect_composed("them after a deletion", [deletion] + doublings, deletion)
 
   deleted_last = text_of(doublings + [deletion])
-  expect_within(reading_limits, "read or refuse them before a deletion", () => {
+  expect_under(reading_limits, "read or refuse them before a deletion", () => {
     is_too_large(deleted_last) or Table.parse(deleted_last).rules() == deletion
   })
 }
@@ -65,27 +64,28 @@ fn copies(count: Int) -> Text {
 }
 
 fn try_copies() {
-  expect_within(reading_limits, "refuse 20,000 copies", () => is_too_large(copies(20_000)))
-  expect_within(reading_limits, "read 1,000 copies", () => {
+  expect_under(reading_limits, "refuse 20,000 copies", () => is_too_large(copies(20_000)))
+  expect_under(reading_limits, "read 1,000 copies", () => {
     Table.parse(copies(1_000)).rules().size == 1_001
   })
 }
 
+// The heaviest tables have to fit in the limits too. tests/allowance.tests has more on the edge.
 fn try_the_allowance() {
   tenfold = List.filled(7, `replace 'a' with "aaaaaaaaaa"`).join("\nthen\n")
-  expect_within(reading_limits, "read exactly the allowance", () => {
+  expect_under(reading_limits, "read exactly the allowance", () => {
     Table.parse("{tenfold}\nend").apply("a") == "a".repeat(10_000_000)
   })
 
-  expect_within(reading_limits, "refuse two characters more", () => {
+  expect_under(reading_limits, "refuse two characters more", () => {
     is_too_large("{tenfold}\nreplace 'b' with \"cc\"\nend")
   })
 
-  expect_within(reading_limits, "refuse one replacement of 1,000 times as much", () => {
+  expect_under(reading_limits, "refuse one replacement of 1,000 times as much", () => {
     is_too_large("{tenfold}\nthen\nreplace 'a' with \"{"a".repeat(1_000)}\"\nend")
   })
 
-  expect_within(reading_limits, "read back a heavier table", () => {
+  expect_under(reading_limits, "read back a heavier table", () => {
     table = Table.new([Rule.replace('a', 'a', "b".repeat(10_000_001))])
     Table.parse(table.to_text()) == table
   })

@@ -3,27 +3,22 @@
 // long this machine takes to translate every character once.
 
 import charmap { Range, Rule, Table }
+import ./timing { print_time, time_check }
 
 // The calls are about a thousand times as fast as that, so a busy machine has room to spare.
 const required_speedup = 50
 
+const tries = 20
 const last_char = '\u{10ffff}'
 
-// The best of several tries leaves out the time that other programs took.
-fn best_time<E>(label: Str, is_right: fn() -> Bool fails E) -> Duration fails E {
-  var best: Duration = 1h
-  for _ in 0..20 {
-    start = Clock.monotonic()
-    if not is_right() { panic("{label} gave a wrong answer") }
-    best = min(best, Clock.monotonic() - start)
-  }
-
-  Console.print("{best.micros().text().pad_start(6)} us  {label}")
-  best
+fn report_check<E>(label: Str, is_right: fn() -> Bool fails E) -> Duration fails E {
+  time = time_check(tries, label, is_right)
+  print_time(label, time)
+  time
 }
 
-fn expect_within<E>(limit: Duration, label: Str, is_right: fn() -> Bool fails E) fails E {
-  if best_time(label, is_right) > limit { panic("{label} took over {limit}") }
+fn expect_faster<E>(limit: Duration, label: Str, is_right: fn() -> Bool fails E) fails E {
+  if report_check(label, is_right) > limit { panic("{label} took over {limit}") }
 }
 
 fn time_to_visit_every_character() -> Duration {
@@ -32,7 +27,7 @@ fn time_to_visit_every_character() -> Duration {
     if Char.of(u32(code)) is some(char) { text.push_char(char) }
   }
 
-  best_time("visiting every character", () => Table.identity().apply(text) == text)
+  report_check("visiting every character", () => Table.identity().apply(text) == text)
 }
 
 fn main() {
@@ -51,16 +46,16 @@ fn main() {
   table = Table.new(pass)
   nothing = Table.new([Rule.delete('\0', last_char)])
 
-  expect_within(limit, "new and rules", () => Table.new(pass).rules() == pass)
-  expect_within(limit, "new with overlaps", () => Table.new(pass + pass) == table)
-  expect_within(limit, "apply", () => table.apply("x\u{50061}\u{bffff}{last_char}") == "xaab")
-  expect_within(limit, "then", () => table.then(table) == table)
-  expect_within(limit, "compose", () => Table.compose([table, table, nothing]) == nothing)
-  expect_within(limit, "stability", () => table.stability() == :stable)
-  expect_within(limit, "sources_of", () => table.sources_of("ab") == [replaced])
-  expect_within(limit, "sources_containing", () => table.sources_containing('\u{50000}') == [])
-  expect_within(limit, "to_text and parse", () => Table.parse(table.to_text()) == table)
-  expect_within(limit, "differences", () => {
+  expect_faster(limit, "new and rules", () => Table.new(pass).rules() == pass)
+  expect_faster(limit, "new with overlaps", () => Table.new(pass + pass) == table)
+  expect_faster(limit, "apply", () => table.apply("x\u{50061}\u{bffff}{last_char}") == "xaab")
+  expect_faster(limit, "then", () => table.then(table) == table)
+  expect_faster(limit, "compose", () => Table.compose([table, table, nothing]) == nothing)
+  expect_faster(limit, "stability", () => table.stability() == :stable)
+  expect_faster(limit, "sources_of", () => table.sources_of("ab") == [replaced])
+  expect_faster(limit, "sources_containing", () => table.sources_containing('\u{50000}') == [])
+  expect_faster(limit, "to_text and parse", () => Table.parse(table.to_text()) == table)
+  expect_faster(limit, "differences", () => {
     table.differences(Table.identity()) == [Range { first: shifted.first, last: last_char }]
   })
 }
