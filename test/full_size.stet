@@ -2,7 +2,7 @@
 
 import charmap { Range, Rule, Table }
 import random
-import ./inputs { folds, scattered, tables_of }
+import ./inputs { chars_from, copies, every_character, folds, tables_of }
 import ./timing { print_time, timed }
 
 fn reported<T, E>(label: Str, work: fn() -> T fails E) -> T fails E {
@@ -37,20 +37,10 @@ fn time_texts() {
   }
 }
 
-fn chars_from(first: Int, last: Int) -> List<Char> {
-  var chars = List<Char>()
-  for code in first..=last {
-    if Char.of(u32(code)) is some(char) { chars.push(char) }
-  }
-
-  chars
-}
-
 // Reversing all the characters takes a rule for each, since no two can be merged.
 fn time_largest_tables() {
   chars = chars_from(0, 0x10_ffff)
-  var text = ""
-  for char in chars { text.push_char(char) }
+  text = every_character()
 
   var pass = List<Rule>()
   for at, char in chars.reversed() { pass.push(Rule.shift(char, char, chars[at])) }
@@ -131,8 +121,7 @@ fn time_costly_lists() {
 
   time_list("100,000 rules that merge", [to_a, [Rule.replace('a', 'c', "x".repeat(100_000))]], 2)
 
-  apart = scattered(0x2_0000, 5_000).map(char => Rule.shift(char, char, 'a'))
-  time_list("5,000 that don't", [apart, [Rule.replace('a', 'a', "x".repeat(5_000))]], 5_001)
+  time_list("5,000 that don't", copies(5_000), 5_001)
 
   time_list("19 folds", folds(19), 524_287)
   time_list("them 20 times over", List.filled(20, folds(19)).join([]), 524_287)

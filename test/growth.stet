@@ -2,7 +2,7 @@
 // input. README.md lists the expansions that do cost more, under "Size and speed".
 
 import charmap { Rule, Table }
-import ./inputs { tables_of, text_of }
+import ./inputs { char, tables_of, text_of }
 import ./timing { time_check }
 
 // An input that's this many times as large takes about as many times as long, or a little more.
@@ -28,27 +28,28 @@ type Shape =
 
 data Timing { call: Text, time: Duration }
 
-fn nth_char(n: Int) -> Char {
-  Char.of(u32(0x2_0000 + n)) else panic("there are enough of them")
-}
+// The shapes count their characters from this code, both up and down.
+const base = 0x2_0000
 
-fn replace_nth(n: Int, text: Str) -> Rule { Rule.replace(nth_char(n), nth_char(n), text) }
+fn replace_nth(n: Int, text: Str) -> Rule { Rule.replace(char(base + n), char(base + n), text) }
 
 fn Shape.passes(self, size: Int) -> List<List<Rule>> {
   words = List.filled_by(size, n => replace_nth(size - n, "w{n} "))
   match self {
     :many_rules => [words]
-    :many_overlaps => [List.filled_by(size, n => Rule.delete(nth_char(n), nth_char(n + size)))]
+    :many_overlaps => [
+      List.filled_by(size, n => Rule.delete(char(base + n), char(base + n + size))),
+    ]
     :long_replacement => [[replace_nth(0, "w".repeat(size))]]
     :long_replacement_before_many_rules => [[replace_nth(0, "w".repeat(size))] + words]
     :many_passes => words.map(rule => [rule])
     :many_passes_after_a_large_one =>
-      [words] + List.filled_by(size, n => [Rule.delete(nth_char(-n), nth_char(-n))])
+      [words] + List.filled_by(size, n => [Rule.delete(char(base - n), char(base - n))])
     :many_passes_that_feed_the_next => List.filled_by(size, n => {
-      [replace_nth(n, if n % 4 == 3 { "w{n}" } else { "{nth_char(n + 1)}." })]
+      [replace_nth(n, if n % 4 == 3 { "w{n}" } else { "{char(base + n + 1)}." })]
     })
     :many_passes_that_make_one_rule =>
-      List.filled_by(size, n => [replace_nth(n, "{nth_char(n + 1)}")])
+      List.filled_by(size, n => [replace_nth(n, "{char(base + n + 1)}")])
   }
 }
 
@@ -60,7 +61,7 @@ fn time_each_call(shape: Shape, size: Int) -> List<Timing> {
   passes = shape.passes(size)
   tables = tables_of(passes)
   table = Table.compose(tables)
-  text = List.filled_by(size, n => "{nth_char(n)}").join("")
+  text = List.filled_by(size, n => "{char(base + n)}").join("")
   declared = text_of(passes)
 
   // Every shape's table is stable, so that the check has to go through all of it.

@@ -4,6 +4,23 @@ import charmap { Rule, Table }
 
 pub fn char(code: Int) -> Char { Char.of(u32(code)) else panic("the code is a character's") }
 
+// The characters with these codes and those between, leaving out the surrogates.
+pub fn chars_from(first: Int, last: Int) -> List<Char> {
+  var chars = List<Char>()
+  for code in first..=last {
+    if Char.of(u32(code)) is some(each) { chars.push(each) }
+  }
+
+  chars
+}
+
+pub fn every_character() -> Text {
+  var text = ""
+  for each in chars_from(0, 0x10_ffff) { text.push_char(each) }
+
+  text
+}
+
 pub fn tables_of(passes: [List<Rule>]) -> List<Table> { passes.map(pass => Table.new(pass)) }
 
 // Writes the passes as they were declared, with their overlaps.
@@ -25,6 +42,12 @@ pub fn chain(count: Int) -> List<List<Rule>> {
   List.filled_by(count, n => {
     [Rule.replace(char(0x2_0000 + n), char(0x2_0000 + n), "{char(0x2_0001 + n)}.")]
   })
+}
+
+// Two passes, in which `count` rules that can't merge each lead to a text of `count` characters.
+pub fn copies(count: Int) -> List<List<Rule>> {
+  to_a = scattered(0x2_0000, count).map(each => Rule.shift(each, each, 'a'))
+  [to_a, [Rule.replace('a', 'a', "x".repeat(count))]]
 }
 
 // Every other character from `first`, so that their rules can't merge.

@@ -2,7 +2,7 @@
 
 import charmap { Rule, Table }
 import tasks { Limits }
-import ./inputs { chain, folds, scattered, tables_of, text_of }
+import ./inputs { chain, copies, folds, scattered, tables_of, text_of }
 import ./timing { print_time, time_check }
 
 const composing_limits = Limits { cpu: :total(2s), memory: 300_000_000 }
@@ -57,16 +57,10 @@ fn try_doublings() {
   })
 }
 
-// So many rules each lead to a replacement of so many characters.
-fn copies(count: Int) -> Text {
-  to_a = scattered(0x2_0000, count).map(char => Rule.shift(char, char, 'a'))
-  text_of([to_a, [Rule.replace('a', 'a', "x".repeat(count))]])
-}
-
 fn try_copies() {
-  expect_under(reading_limits, "refuse 20,000 copies", () => is_too_large(copies(20_000)))
+  expect_under(reading_limits, "refuse 20,000 copies", () => is_too_large(text_of(copies(20_000))))
   expect_under(reading_limits, "read 1,000 copies", () => {
-    Table.parse(copies(1_000)).rules().size == 1_001
+    Table.parse(text_of(copies(1_000))).rules().size == 1_001
   })
 }
 

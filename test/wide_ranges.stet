@@ -3,6 +3,7 @@
 // long this machine takes to translate every character once.
 
 import charmap { Range, Rule, Table }
+import ./inputs { every_character }
 import ./timing { print_time, time_check }
 
 // The calls are about a thousand times as fast as that, so a busy machine has room to spare.
@@ -22,11 +23,7 @@ fn expect_faster<E>(limit: Duration, label: Str, is_right: fn() -> Bool fails E)
 }
 
 fn time_to_visit_every_character() -> Duration {
-  var text = ""
-  for code in 0..=0x10_ffff {
-    if Char.of(u32(code)) is some(char) { text.push_char(char) }
-  }
-
+  text = every_character()
   report_check("visiting every character", () => Table.identity().apply(text) == text)
 }
 
