@@ -71,7 +71,8 @@ pub fn Table.parse_passes(text: Str) -> List<Table> fails TextProblem {
 }
 
 // The weight that any text may compose to. A longer text may reach its own length in bytes, so that
-// every written table reads back.
+// every written table reads back. The claims below spell the number out, as README.md promises it,
+// so that a slip in this constant fails their proof.
 const least_allowance = 10_000_000
 
 // Reads a text as the one table that its passes compose to, unless that's too large.

@@ -87,6 +87,9 @@ test "passes over wide ranges compose correctly for every character" {
   expect Table.compose(tables).apply(text) == in_order
 }
 
+// A list is composed in batches whose sizes depend on what came before. So the next two tests put
+// identity tables in front, to change which of their passes share a batch.
+
 // Composing just the later passes would make a text of 2^200 characters.
 test "expansions of a character that an earlier pass removed cost nothing" {
   remove = Table.new([Rule.delete('a', 'a')])
