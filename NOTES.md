@@ -32,10 +32,6 @@ None.
       passes one at a time, first to last.
 
 ## Other rules
-- A shift's target steps over the surrogates as its range does. So a shift adds a fixed number to
-  each code unless its range or its target runs across them.
-- Of several conflicts in a pass, the one that's named needn't be at the lowest character, and
-  reordering the rules may change it.
 - A rule that maps characters to themselves still counts: it conflicts with a rule that changes
   one of them.
 - A line that's unreadable is reported as that, even if its range is also backward or its shift too

@@ -1,10 +1,27 @@
 # charmap
-A Stet package that translates, deletes and expands characters by tables of ranges. Several cleanup
-passes can be composed into one compact table, which you can apply, compare with another, and check
-for stability. The work depends on the number of ranges, and not on how wide they are. Passes can be
-declared in code or read from a text, and any table can be written as one.
+This is a Stet package for cleaning up text one character at a time, for example by narrowing wide
+letters, unifying digits or removing control characters.
 
-Add it with `stet add PATH/TO/THIS/FOLDER text/charmap`, and then:
+You describe each step of a cleanup as a *pass*, which is a list of rules that shift, replace or
+delete ranges of characters. The package composes your passes into one compact *table* that does the
+same as running them in order. You can apply a table to text, compare it with another, ask which
+characters lead to a result, and check whether applying it twice changes anything more. The work
+depends on the number of ranges, and not on how wide they are.
+
+## Getting started
+To see it work, run `stet run demo/main.stet` in this folder. The demo composes four passes, cleans
+up a form's input, and shows why the order of the passes matters.
+
+To use it yourself, make a program and add the package to it:
+
+```sh
+stet new cleaner tool empty
+cd cleaner
+stet add PATH/TO/THIS/FOLDER text/charmap
+```
+
+Put this in src/main.stet, and run it with `stet run src/main.stet`. The comments at the ends of the
+lines show what it prints.
 
 ```stet
 import text/charmap { Rule, Table }
@@ -25,8 +42,6 @@ fn main() {
   if reordered.stability() is :unstable(char) { Console.print("{char}") }  // Ａ
 }
 ```
-
-demo/main.stet is a longer example.
 
 ## Calls
 | Call | What it does |
@@ -49,10 +64,13 @@ demo/main.stet is a longer example.
 | `table.stability()` | Returns `:stable` if applying the table twice equals applying it once, and otherwise `:unstable(char)` with the first character that shows the difference. |
 
 A character is one Unicode scalar value, so a rule can't match a sequence such as a letter and its
-combining accent. Ranges include both ends, and step over the surrogates U+D800 to U+DFFF. Sets of
-characters come back as the fewest `Range { first, last }` values, in order, and `range.has(char)`
-tests one. A Rule has the fields `range` and `change`, which is `:shift(to)`, `:replace(text)` or
-`:delete`.
+combining accent. Ranges include both ends, and step over the surrogates U+D800 to U+DFFF. A shift's
+target steps over them too, so a shift that runs across them may not add a fixed number to each
+code. For example, shifting U+0000..U+FFFF to U+10000 turns U+E000 into U+1D800.
+
+Sets of characters come back as the fewest `Range { first, last }` values, in order, and
+`range.has(char)` tests one. A Rule has the fields `range` and `change`, which is `:shift(to)`,
+`:replace(text)` or `:delete`.
 
 Only `Table.new` and the two calls that read a text can fail. `Table.new`'s `Problem` names rules by
 their positions, from 0:
@@ -61,7 +79,13 @@ their positions, from 0:
 - `:backward_range(index)`: a range ends before it starts.
 - `:shift_too_far(index)`: a shift runs past U+10FFFF.
 
+If a pass has several conflicts, any one of them may be named. It needn't be at the lowest
+character, and reordering the rules may change it.
+
 ## Passes as text
+Passes can also be read from a text, and any table can be written as one. Save this as cleanup.txt,
+in your program's folder:
+
 ```
 # Form cleanup
 shift '！'..'～' to '!'   # wide forms
@@ -73,7 +97,7 @@ replace 'ß' with "ss"
 end
 ```
 
-With that in a file, a program can save the composed table:
+This src/main.stet reads that file, and saves the composed table as composed.txt:
 
 ```stet
 import io
@@ -85,6 +109,27 @@ fn main() {
 }
 ```
 
+A new program may not use any files, so this one won't build until you allow those two. The first of
+these commands does that:
+
+```sh
+stet needs src/main.stet --fix
+stet run src/main.stet
+```
+
+Afterward, composed.txt holds:
+
+```
+delete U+0000..U+001F
+shift U+0041..U+005A to U+0061
+replace U+00DF with "ss"
+shift U+FF01..U+FF20 to U+0021
+shift U+FF21..U+FF3A to U+0061
+shift U+FF3B..U+FF5E to U+005B
+end
+```
+
+### The format
 A line is blank, or one of these, with its keywords in lower case:
 
 | Line | What it does |
@@ -110,22 +155,14 @@ A line is blank, or one of these, with its keywords in lower case:
   in a comment or in quotes. So do U+000B, U+000C, U+0085, U+2028 and U+2029, at which some editors
   break a line. Rules may name all of these by their codes.
 
+### How a table is written
 A written table holds only printable ASCII (U+0020 to U+007E) and LFs. A replacement that's all
 printable ASCII is written in quotes, unless it has a double quote, which quotes can't hold. Any
 other is wholly in brackets, so that nothing invisible or look-alike gets past a reviewer. Ranges
 and the targets of shifts are always codes. A rule that's printed by itself is spelled the same way,
-with `""` for an empty replacement. The form cleanup is written as:
+with `""` for an empty replacement.
 
-```
-delete U+0000..U+001F
-shift U+0041..U+005A to U+0061
-replace U+00DF with "ss"
-shift U+FF01..U+FF20 to U+0021
-shift U+FF21..U+FF3A to U+0061
-shift U+FF3B..U+FF5E to U+005B
-end
-```
-
+### Refused texts
 A text is refused with a `TextProblem`, which prints as a sentence. Its lines count from 1,
 including blank ones and comments. The first of these that applies is reported:
 1. `:unreadable(line)`, `:backward_range(line)` or `:shift_too_far(line)`, for the first line in any
@@ -177,9 +214,10 @@ What composing costs depends on the table so far, which can be far larger than i
   copy, at 8 bytes a character. The 5,000 rules above take 200 MB.
 
 ## What's proved
-These hold for every table and every text. proved.stet states most of them.
+`stet prove` shows that these statements hold for every table and every text. Most of them are
+stated in proved.stet.
 
-Passes and tables:
+### Passes and tables
 - A pass does to each character what its rules say, and leaves the others alone. A text's output is
   its characters' results, joined. The order of the rules changes neither the table nor whether the
   pass is accepted.
@@ -196,7 +234,7 @@ Passes and tables:
   cover just the characters that change. Equal tables list the same rules. A replacement by nothing
   is listed as a deletion, and one character that becomes one character as a shift.
 
-Writing:
+### Writing
 - A written table is its `rules()` as they print, one to a line, and then `end`. It holds nothing
   but printable ASCII and LFs, and equal tables are written identically.
 - A replacement is printed in quotes exactly when it's all printable ASCII with no double quote.
@@ -204,55 +242,79 @@ Writing:
 - A written table reads back as one pass that's equal to it, even without its last LF. If it's cut
   any shorter, it's refused.
 
-Reading:
+### Reading
 - A text with a CR that isn't directly followed by an LF is never accepted. Nor is one with U+000B,
   U+000C, U+0085, U+2028 or U+2029.
 - `Table.parse` gives the same output as the passes from `Table.parse_passes` run in order.
 - A table from `Table.parse` is within its text's allowance. A text is refused as too large only if
   it has no other problem, and the table so far is over the allowance after some pass.
-- The next three rules are proved only from the point where the lines have been read. Splitting a
-  text into lines, numbering them and reading each one is only tested, unless `to_text` wrote it.
-  - Each pass of an accepted text does what its rules would do in code. No rule is skipped.
-  - `Table.parse_passes` refuses a text exactly when it has one of the first five problems under
-    "Passes as text".
-  - The problem reported is really on the lines that it names, and comes first in the order given
-    there.
 
-Running:
+Reading has two stages. The first splits the text into numbered lines, and works out what each line
+says. That stage is only tested, unless `to_text` wrote the text. The second stage turns those lines
+into passes. Provided that the first stage was right, these are proved too:
+- Each pass of an accepted text does what its rules would do in code. No rule is skipped.
+- `Table.parse_passes` refuses a text exactly when it has a line that's wrong by itself, has no
+  `end`, or has a conflict.
+- The problem reported is really on the lines that it names, and comes first in the order given
+  under "Refused texts".
+
+### Running
 - Every call on a Table ends, and none panics, as long as memory lasts.
 - Composing two tables, comparing, finding sources and checking stability go a range at a time,
-  however wide the ranges are. If the tables' `rules()` have n and m rules, `stability` and
-  `sources_containing` take at most 2n + 2 steps, `differences` and `==` at most 6(n + m) + 8, and
-  `then` at most (2n + 1)(2m + 1). `sources_of` compares the table with one of at most two rules.
-  Note that `rules()` can be longer than the pass that was declared.
+  however wide the ranges are.
+
+That last statement is proved as a limit on each call's steps, where a step is one turn of the
+call's main loop. Here n and m are the numbers of rules that the two tables' `rules()` list, which
+can be more than were declared.
+
+| Call | Most steps |
+|-|-|
+| `stability`, `sources_containing` | 2n + 2 |
+| `differences`, `==` | 6(n + m) + 8 |
+| `sources_of` | The same as `differences`, with m at most 2 |
+| `then` | (2n + 1)(2m + 1) |
 
 ### Where the proofs stop
 - They trust the standard library's own code.
-- A step is one turn of a call's main loop, and its limit is that loop's `decreases` line. The
-  limits don't cover the work inside a step, such as copying a long replacement, or how many pairs of
-  tables `Table.compose` composes.
+- The limits on steps come from each loop's `decreases` line. They don't cover the work inside a
+  step, such as copying a long replacement, or how many pairs of tables `Table.compose` composes.
 - Nothing says which conflict is reported when a pass has several.
 
 ## What's only tested
-- That a whole call costs no more for wide ranges, unless passes cut them into many.
+- A whole call costs no more for wide ranges, unless passes cut them into many.
   test/wide_ranges.stet times each kind of call on them, and fails if one takes over a fiftieth of
   the time needed to visit every character.
-- That a call doesn't take the square of its input's size, apart from the cases under "Size and
-  speed". test/growth.stet times each kind of call as the rules, the passes or a replacement grow.
-- That `Table.compose` never costs far more than `then` in a loop. test/against_a_loop.stet compares
+- No call takes the square of its input's size, apart from the cases under "Size and speed".
+  test/growth.stet times each kind of call as the rules, the passes or a replacement grow.
+- `Table.compose` never costs far more than `then` in a loop. test/against_a_loop.stet compares
   their time and memory on 240 awkward lists, and test/runaways.stet runs some at full size.
-- That a text is refused as too large before the memory is spent. test/runaways.stet reads such
-  texts under a limit of 1 GB.
-- Reading the lines of a text that was written by hand, or saved by an earlier version with every
-  replacement in brackets. That includes `then`, apostrophes, quotes, other spellings of a code,
-  spacing, comments, CRLF, the byte order mark and line numbers. tests/texts.tests compares this
-  with a second reader, on sample lines with one character added, changed or lost. For a single
-  line, two things are proved: it counts as blank only if it's blank or a comment, and a rule that
-  an earlier version saved reads as the same rule.
-- That a `#` directly after a replacement's closing double quote is refused.
-- How problems are printed.
+- A text is refused as too large before the memory is spent. test/runaways.stet reads such texts
+  under a limit of 1 GB.
+- The lines of a text are read correctly when it was written by hand, or saved by an earlier version
+  with every replacement in brackets. That includes `then`, apostrophes, quotes, other spellings of
+  a code, spacing, comments, CRLF, the byte order mark and line numbers. tests/two_readers.tests
+  compares this with a second reader, on sample lines with one character added, changed or lost. For
+  a single line, two things are proved: it counts as blank only if it's blank or a comment, and a
+  rule that an earlier version saved reads as the same rule.
+- A `#` directly after a replacement's closing double quote is refused.
+- Each problem prints as the right sentence.
 
 The tests also compare the calls with a model that works a character at a time, and run the package
 at full size. That run checks its answers and prints its times, so the speeds under "Size and speed"
 are measurements, which no test enforces. The allowance is checked on every call of `Table.parse`.
 No other promise above rests on a check at run time.
+
+## Working on the package
+| Where | What it holds |
+|-|-|
+| charmap.stet | This is the module that users import, with every call on a Table. |
+| batches.stet, composition.stet | These are parts of that module. The first composes a list of tables, and the second defines "is composed of" for the proofs. |
+| proved.stet | This states the package's promises as claims. |
+| core/ | These private modules do the work, and some have their own tests beside them. |
+| tests/ | These test the answers of the public calls, with a file for each subject. model.tests and text_model.tests are the slow versions that they compare with. |
+| test/ | These scripts run large inputs, and check time and memory. |
+| proofs/found/ | `stet prove` saves proofs here that took a long search. |
+
+`stet test` runs the tests, and `stet test --scripts` also runs the scripts. Before a change lands,
+it has to pass `stet prove --thorough` and `stet test --thorough --scripts`. NOTES.md lists the
+rules that must always hold.
