@@ -30,7 +30,6 @@ fn compose_within(tables: [Table], limit: WeightLimit) -> Table fails TooHeavy {
   var composed = Table.identity(), done: Size = 0, batch_size = 1
   while done < tables.size {
     decreases (tables.size - done, batch_size)
-    invariant done <= tables.size and batch_size >= 1
     invariant composed.is_composed_of(tables[..done]) and limit.allows(composed.weight())
 
     batch = tables[done..].first_items(batch_size)
@@ -87,7 +86,6 @@ fn joined(batch: [Table], limit: WeightLimit, edit budget: Budget) -> Table
 
   var groups = joined_in_pairs(batch, limit, edit budget)
   while groups.size > 1 {
-    invariant groups.size > 0
     invariant every whole: Table { whole.is_composed_of(groups) == whole.is_composed_of(batch) }
 
     groups = joined_in_pairs(groups, limit, edit budget)

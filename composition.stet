@@ -34,6 +34,7 @@ proof fn Table.stands_in_for(self, before: [Table], parts: [Table], after: [Tabl
   prove every at in 0..char_count {
     output_in_order(before + [self] + after, [at]) == output_in_order(before + parts + after, [at])
   } by {
+    // Both lists run in three stages, and their middle stages do the same to any text.
     lists_run_in_order(before + [self], after, [at])
     lists_run_in_order(before + parts, after, [at])
     lists_run_in_order(before, parts, [at])

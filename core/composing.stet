@@ -136,8 +136,6 @@ fn translate<E>(
   for done, at in text {
     invariant output == mapping.text_image(text[..done])
 
-    prove mapping.text_image(text)
-      == mapping.text_image(text[..done + 1]) + mapping.text_image(text[done + 1..])
     action = mapping.run_at(at).action
     limit.check(output.size + action.image_size())
     spend(max(action.image_size(), 1))
