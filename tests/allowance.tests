@@ -32,6 +32,8 @@ test "a comment counts toward the allowance" {
   expect Table.parse(text + ".".repeat(10_000_001 - text.size)) fails :too_large
 }
 
+// `stet test` may note that a damaged copy of this text is slow. One that has lost its conflict
+// composes to millions of characters, and does end.
 test "a conflict is reported ahead of a table that's too large" {
   text = "replace 'a' with \"aa\"\nthen\n".repeat(40) + "delete 'b'\nshift 'b' to 'c'\nend"
   expect Table.parse(text) fails :conflict(Conflict { earlier: 81, later: 82, char: 'b' })
